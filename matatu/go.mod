@@ -1,0 +1,3 @@
+module example.com/matatu
+
+go 1.23
