@@ -49,6 +49,47 @@ func (o *OldPlanner) Network() Network {
 	return Network{Stops: stops, RushHours: rushHours}
 }
 
+func (o *OldPlanner) Fastest(request Request) *[]Step {
+	from, to := matatu.Stop(request.From), matatu.Stop(request.To)
+	found, ok := o.network.Fastest(from, to, request.MaxRides)
+	if !ok {
+		return nil
+	}
+	steps := convert(found, func(s matatu.Step) Step {
+		return Step{Route: routeOf(s), To: Int(s.To), Pause: s.Pause}
+	})
+	return &steps
+}
+
+func (o *OldPlanner) Price(request Request, steps []Step) (Quote, error) {
+	trip, err := o.network.Price(matatu.Stop(request.From), request.Depart, convert(steps, oldStep))
+	if err != nil {
+		return Quote{}, err
+	}
+	legs := convert(trip.Legs, func(l matatu.Leg) Leg {
+		return Leg{
+			Route: routeOf(l.Step), To: Int(l.To),
+			Pause: l.Pause, Wait: l.Wait, Moving: l.Moving, Fare: l.Fare,
+		}
+	})
+	return Quote{Legs: legs, Minutes: trip.Minutes, Fare: trip.Fare}, nil
+}
+
+func oldStep(step Step) matatu.Step {
+	old := matatu.Step{Route: matatu.OnFoot, To: matatu.Stop(step.To), Pause: step.Pause}
+	if step.Route != nil {
+		old.Route = *step.Route
+	}
+	return old
+}
+
+func routeOf(step matatu.Step) *string {
+	if step.Route == matatu.OnFoot {
+		return nil
+	}
+	return &step.Route
+}
+
 func convert[A, B any](items []A, one func(A) B) []B {
 	converted := make([]B, len(items))
 	for i, item := range items {
