@@ -33,3 +33,8 @@ pub fn Network.find_stop(self, name: Str) -> StopId? {
   key = unicode.name_key(name)
   @stops.find_where(stop => unicode.name_key(stop.name) == key)
 }
+
+// A time is the minutes since midnight on the day that the journey starts.
+pub fn Network.is_rush(self, time: Minutes) -> Bool {
+  @rush_hours.any(rush => rush.start <= time % minutes_per_day < rush.end)
+}
