@@ -38,3 +38,11 @@ pub fn Network.find_stop(self, name: Str) -> StopId? {
 pub fn Network.is_rush(self, time: Minutes) -> Bool {
   @rush_hours.any(rush => rush.start <= time % minutes_per_day < rush.end)
 }
+
+// Returns how long it is until fares are low, which is 0 outside rush hour.
+pub fn Network.rush_left(self, time: Minutes) -> Minutes {
+  // This ends, since no RushHour can include the last minute of a day.
+  var left = 0
+  while @is_rush(time + left) { left += 1 }
+  left
+}

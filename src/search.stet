@@ -22,7 +22,13 @@ pub fn unbeaten_journeys(city: Network, request: Request) -> Front {
 fn add_ride(edit fronts: List<Front>, city: Network, request: Request, so_far: Journey) {
   now = request.depart + so_far.minutes
   for ride in city.stops[so_far.stop].rides {
-    arrive(edit fronts, city, so_far.then(riding(city, ride, now)))
+    arrive(edit fronts, city, so_far.then(riding(city, ride, now, pause: 0)))
+
+    // The only pause that can pay is one that lasts until the fare drops.
+    pause = city.rush_left(now + ride.wait)
+    if pause > 0 {
+      arrive(edit fronts, city, so_far.then(riding(city, ride, now, pause)))
+    }
   }
 }
 
@@ -36,9 +42,9 @@ fn arrive(edit fronts: List<Front>, city: Network, arrival: Journey) {
   }
 }
 
-fn riding(city: Network, ride: Ride, now: Minutes) -> Leg {
-  fare = if city.is_rush(now + ride.wait) { ride.rush_fare } else { ride.fare }
-  Leg { route: ride.route, to: ride.to, wait: ride.wait, moving: ride.minutes, fare }
+fn riding(city: Network, ride: Ride, now: Minutes, pause: Minutes) -> Leg {
+  fare = if city.is_rush(now + pause + ride.wait) { ride.rush_fare } else { ride.fare }
+  Leg { route: ride.route, to: ride.to, pause, wait: ride.wait, moving: ride.minutes, fare }
 }
 
 fn walking(walk: Walk) -> Leg { Leg { to: walk.to, moving: walk.minutes } }

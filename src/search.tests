@@ -1,6 +1,9 @@
+import random
 import ./audit
+import ./model
+import ./old_planner { OldPlanner }
 import ./samples { Totals, totals }
-import ./towns { home, island, market, office, school, village }
+import ./towns { home, island, market, office, random_town, school, village }
 
 const commute = Request { from: home, to: office, depart: 12 * 60, max_rides: 3 }
 
@@ -36,4 +39,25 @@ test "staying put is free, and nothing reaches the island" {
 test "a later ride costs more if rush hour has begun" {
   expect found(Request { ..commute, depart: 6 * 60 + 40 })[0] == (29, 60, 2)
   expect found(Request { ..commute, depart: 6 * 60 + 41 })[0] == (29, 90, 2)
+}
+
+test "waiting for rush hour to end is kept, before either ride" {
+  expect found(Request { ..commute, depart: 8 * 60 + 35 })
+    == [(29, 120, 2), (35, 90, 2), (52, 60, 2), (55, 80, 1), (75, 40, 1)]
+}
+
+test "on random towns, it agrees with a slow model and with the old module" (seed: u64) {
+  var rng = random.new(seed)
+  for _ in 0..20 { check_random_trip(edit rng) }
+}
+
+fn check_random_trip(edit rng: random.Rng) {
+  town = random_town(edit rng)
+  depart = (rng.below(15) - 5).floor_mod(24 * 60)
+  request = Request { from: 0, to: 1, depart, max_rides: rng.below(5) }
+
+  planner = OldPlanner.for_town(town)
+  unbeaten = unbeaten_journeys(planner.network(), request)
+  expect totals(unbeaten.journeys).sorted() == model.unbeaten_totals(town, request, horizon: 80)
+  expect audit.confirm(planner, request, unbeaten.journeys) succeeds
 }
