@@ -1,0 +1,72 @@
+// Writes a menu for a traveler to read.
+import ./journey { Journey, Request }
+import ./network { Minutes, Network, minutes_per_day }
+
+const action_width = 38
+
+// `left_out` is the number of unbeaten journeys that aren't on the menu.
+pub fn menu_text(city: Network, request: Request, listed: [Journey], left_out: Size) -> Text {
+  var text = "{trip_name(city, request)}, leaving at {clock_time(request.depart)}"
+  for at, one in listed {
+    text.add("\n\n{at + 1}. {summary(request, one, listed)}{timeline(city, request, one)}")
+  }
+
+  if left_out > 0 {
+    count = left_out.with_noun("more journey", "more journeys")
+    text.add("\n\nRaise --spare or --show to see {count}.")
+  }
+
+  text
+}
+
+pub fn trip_name(city: Network, request: Request) -> Text {
+  "{city.stops[request.from].name} to {city.stops[request.to].name}"
+}
+
+fn summary(request: Request, one: Journey, listed: [Journey]) -> Text {
+  changes = if one.changes() == 0 {
+    "no changes"
+  } else {
+    one.changes().with_noun("change", "changes")
+  }
+
+  arrival = clock_time(request.depart + one.minutes)
+  totals = "KSh {one.fare}, {one.minutes} min, {changes}, arriving at {arrival}"
+
+  var merits = List<Text>()
+  if stands_out(one, listed, each => each.minutes) { merits.push("fastest") }
+  if stands_out(one, listed, each => each.fare) { merits.push("cheapest") }
+  if stands_out(one, listed, each => each.changes()) { merits.push("fewest changes") }
+  if merits.is_empty() { totals } else { "{totals} ({merits.join(", ")})" }
+}
+
+fn stands_out(one: Journey, listed: [Journey], cost: fn(Journey) -> Int) -> Bool {
+  listed.all(other => cost(one) <= cost(other)) and listed.any(other => cost(one) < cost(other))
+}
+
+fn timeline(city: Network, request: Request, one: Journey) -> Text {
+  var text = "", now: Minutes = request.depart
+  for leg in one.legs {
+    stop = city.stops[leg.to].name
+    waiting = leg.pause + leg.wait
+    if leg.route is some(route) {
+      awaited = if leg.pause > 0 { "the fare to drop" } else { "route {route}" }
+      text.add(line(now, "Wait for {awaited}", waiting))
+      text.add("{line(now + waiting, "Ride route {route} to {stop}", leg.moving)}  KSh {leg.fare}")
+    } else {
+      text.add(line(now, "Walk to {stop}", leg.moving))
+    }
+
+    now += waiting + leg.moving
+  }
+
+  text
+}
+
+fn line(start: Minutes, action: Str, minutes: Minutes) -> Text {
+  "\n   {clock_time(start)}  {action.pad_end(action_width)}{"{minutes}".pad_start(3)} min"
+}
+
+fn clock_time(time: Minutes) -> Text {
+  "{(time % minutes_per_day / 60).zero_pad(2)}:{(time % 60).zero_pad(2)}"
+}

@@ -1,0 +1,35 @@
+import ./journey { Leg }
+import ./towns { home, market, office, school, village }
+
+test "a menu shows each wait, ride and walk, and what each journey is best at" {
+  request = Request { from: home, to: office, depart: 8 * 60 + 50, max_rides: 2 }
+  quick = Journey.starting_at(home)
+    .then(Leg { route: "first", to: market, wait: 2, moving: 10, fare: 60 })
+    .then(Leg { to: school, moving: 4 })
+    .then(Leg { route: "second", to: office, wait: 3, moving: 10, fare: 30 })
+  patient = Journey.starting_at(home)
+    .then(Leg { route: "slow", to: office, pause: 5, wait: 5, moving: 50, fare: 40 })
+
+  expect menu_text(village().network(), request, [quick, patient], left_out: 2) == """
+    Home to Office, leaving at 08:50
+
+    1. KSh 90, 29 min, 1 change, arriving at 09:19 (fastest)
+       08:50  Wait for route first                    2 min
+       08:52  Ride route first to Market             10 min  KSh 60
+       09:02  Walk to School                          4 min
+       09:06  Wait for route second                   3 min
+       09:09  Ride route second to Office            10 min  KSh 30
+
+    2. KSh 40, 60 min, no changes, arriving at 09:50 (cheapest, fewest changes)
+       08:50  Wait for the fare to drop              10 min
+       09:00  Ride route slow to Office              50 min  KSh 40
+
+    Raise --spare or --show to see 2 more journeys.
+    """
+}
+
+test clock_time {
+  0    => "00:00"
+  1439 => "23:59"
+  1445 => "00:05"
+}
