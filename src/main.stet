@@ -1,18 +1,79 @@
 import cli
+import io
+import time
+import ./audit { Disagreement }
+import ./journey { Request }
+import ./menu { MenuSize }
+import ./network { MinuteOfDay, Minutes, Network, StopId }
 import ./old_planner { OldPlanner }
+import ./report
+import ./search
+
+const nairobi_utc_offset = 3h  // Kenya has no daylight saving time.
 
 // Finds minibus journeys across Nairobi that trade fare, time and changes.
 type Command =
-  | stops  // list the stops
+  | plan(from: Text, to: Text, Options)  // print a menu of journeys between two stops
+  | stops                                // list the stops
+
+data Options {
+  at: time.TimeOfDay?,  // when you leave (default: now, in Nairobi)
+  rides: Size = 4,      // the most rides that you'll take
+  spare: Minutes = 45,  // how much longer than the fastest a journey may take
+  show: MenuSize = 5,   // the most journeys to list
+}
 
 Command is cli.Cli
+Options is cli.Cli { at as "--at HH:MM", spare as "--spare MINUTES" }
+
+type UnknownStop { name: Text }
+type NoJourney { max_rides: Size }
 
 fn main() -> u8 {
   command = cli.read<Command>("cheaper-ways") catch e { return cli.report(e) }
-  planner = OldPlanner.nairobi()
-  match command {
-    :stops => Console.print(planner.network().stops.map(stop => stop.name).sorted().join("\n"))
+  text = run(command) catch e {
+    return match e {
+      NoJourney(limit) =>
+        io.report(1, "cheaper-ways: there's no journey within --rides {limit.max_rides}")
+      UnknownStop(stop) =>
+        io.report(2, "cheaper-ways: no stop is named {stop.name}. Try `cheaper-ways stops`")
+      Disagreement(reason) => io.report(3, "cheaper-ways: {reason.message}")
+    }
   }
 
+  Console.print(text)
   0
+}
+
+fn run(command: Command) -> Text {
+  planner = OldPlanner.nairobi()
+  match command {
+    :plan(from, to, options) => plan(planner, from, to, options)
+    :stops => planner.network().stops.map(stop => stop.name).sorted().join("\n")
+  }
+}
+
+fn plan(planner: OldPlanner, from: Str, to: Str, options: Options) -> Text {
+  city = planner.network()
+  request = Request {
+    from: stop_named(city, from),
+    to: stop_named(city, to),
+    depart: departure(options.at),
+    max_rides: options.rides,
+  }
+
+  unbeaten = search.unbeaten_journeys(city, request)
+  listed = menu.choose(unbeaten, options.spare, options.show)
+  audit.confirm(planner, request, listed)
+  if listed.is_empty() { fail NoJourney { max_rides: request.max_rides } }
+  report.menu_text(city, request, listed, left_out: unbeaten.journeys.size - listed.size)
+}
+
+fn stop_named(city: Network, name: Str) -> StopId {
+  city.find_stop(name) else fail UnknownStop { name }
+}
+
+fn departure(at: time.TimeOfDay?) -> MinuteOfDay {
+  clock = at else time.time_of_day(Clock.now() + nairobi_utc_offset)
+  clock.hour * 60 + clock.minute
 }

@@ -1,9 +1,67 @@
-import server/scenarios { run_command }
+import system { FakeEnv, FakeLog, FakeStdout }
+import server/scenarios { CommandResult, run_command }
+import ./old_planner { OldPlanners }
 
 fn with_tool(scene: fn()) { scenarios.run(main, autostart: false, scene) }
+
+const kibera_menu = """
+  Kibera to Westlands, leaving at 12:00
+
+  1. KSh 70, 58 min, 1 change, arriving at 12:58 (fastest)
+     12:00  Wait for route 8                        5 min
+     12:05  Ride route 8 to Prestige               10 min  KSh 30
+     12:15  Walk to Yaya                           10 min
+     12:25  Wait for route 118                     13 min
+     12:38  Ride route 118 to Westlands            20 min  KSh 40
+
+  2. KSh 40, 67 min, no changes, arriving at 13:07 (cheapest, fewest changes)
+     12:00  Walk to Prestige                       24 min
+     12:24  Walk to Yaya                           10 min
+     12:34  Wait for route 118                     13 min
+     12:47  Ride route 118 to Westlands            20 min  KSh 40
+
+  Raise --spare or --show to see 1 more journey.
+
+  """
+
+test "a walk saves a second fare" with scenarios {
+  with_tool(() => {
+    expect run_command("plan kibera westlands --at 12:00") == CommandResult { stdout: kibera_menu }
+  })
+}
 
 test "the stops are listed in order" with scenarios {
   with_tool(() => {
     expect run_command("stops").stdout.starts_with("Airport\nAllsops\nBomas\n")
   })
+}
+
+test "no journey exits with 1, and a wrong command line with 2" with scenarios {
+  with_tool(() => {
+    expect run_command("plan karen ruaka --rides 1") == CommandResult {
+      exit_code: 1,
+      stderr: "cheaper-ways: there's no journey within --rides 1\n",
+    }
+
+    expect run_command("plan karen mombasa") == CommandResult {
+      exit_code: 2,
+      stderr: "cheaper-ways: no stop is named mombasa. Try `cheaper-ways stops`\n",
+    }
+
+    for option in ["--rides -1", "--spare -1", "--show 0", "--at 24:00"] {
+      expect run_command("plan karen ruaka {option}").exit_code == 2
+    }
+  })
+}
+
+test "no menu is printed if the old module disagrees"
+    with Env = FakeEnv.new(), Log = FakeLog.new(), Stdout, Console = FakeStdout.new() {
+  Env.arguments = ["plan", "kibera", "westlands"]
+  OldPlanners.fastest.answer_next(none)
+  expect main() == 3 and Stdout.out == ""
+  expect Log.lines == ["cheaper-ways: the old planner disagrees about the fastest journey"]
+}
+
+test "a journey leaves now, by Nairobi's clock" {
+  expect departure(none) == 12 * 60  // A test starts at 09:00 UTC.
 }
