@@ -41,6 +41,9 @@ pub fn Network.is_rush(self, time: Minutes) -> Bool {
 
 // Returns how long it is until fares are low, which is 0 outside rush hour.
 pub fn Network.rush_left(self, time: Minutes) -> Minutes {
+  claim not @is_rush(time + result)
+  claim every minute in time..time + result { @is_rush(minute) }
+
   // This ends, since no RushHour can include the last minute of a day.
   var left = 0
   while @is_rush(time + left) { left += 1 }

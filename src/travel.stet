@@ -10,6 +10,13 @@ pub spec fn progress_of(one: Journey) -> Progress {
   Progress { stop: one.stop, fare: one.fare, minutes: one.minutes, rides: one.rides }
 }
 
+pub spec fn is_no_worse(one: Progress, other: Progress) -> Bool {
+  one.stop == other.stop
+    and one.fare <= other.fare
+    and one.minutes <= other.minutes
+    and one.rides <= other.rides
+}
+
 pub spec fn after_leg(here: Progress, leg: Leg) -> Progress {
   Progress {
     stop: leg.to,
