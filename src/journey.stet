@@ -25,6 +25,10 @@ pub type Journey {
   claim @minutes == @legs.sum(leg => leg.pause + leg.wait + leg.moving)
   claim @rides == @legs.count(leg => leg.route is not none)
 
+  // No ride is free. So a ride can't beat a walk, and comparing rides is as good as comparing
+  // changes.
+  claim (@rides == 0) == (@fare == 0)
+
 pub fn Journey.starting_at(stop: StopId) -> Journey {
   Journey { legs: [], stop, fare: 0, minutes: 0, rides: 0 }
 }
@@ -40,7 +44,11 @@ pub fn Journey.then(self, leg: Leg) -> Journey {
 }
 
 // Neither a walk nor a single ride has a change.
-pub fn Journey.changes(self) -> Size { max(@rides - 1, 0) }
+pub fn Journey.changes(self) -> Size {
+  claim if @rides == 0 { result == 0 } else { result + 1 == @rides }
+
+  max(@rides - 1, 0)
+}
 
 pub fn Journey.is_as_good_as(self, other: Journey) -> Bool {
   @fare <= other.fare and @minutes <= other.minutes and @rides <= other.rides

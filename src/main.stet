@@ -2,12 +2,32 @@ import cli
 import io
 import time
 import ./audit { Disagreement }
-import ./journey { Request }
+import ./journey { Leg, Request }
 import ./menu { MenuSize }
 import ./network { MinuteOfDay, Minutes, Network, StopId }
 import ./old_planner { OldPlanner }
 import ./report
 import ./search
+import ./travel
+
+// On any menu that the program writes, no journey is beaten, and each can really be made.
+claim before report.menu_text(city, request, listed, _) {
+  menu.none_is_beaten(listed) and every one in listed { travel.answers(city, request, one.legs) }
+}
+
+// No way to make the trip is faster than all that are listed.
+claim before report.menu_text(city, request, listed, _) {
+  every legs: List<Leg> {
+    if travel.answers(city, request, legs) {
+      any one in listed { one.minutes <= travel.after_legs(request, legs).minutes }
+    }
+  }
+}
+
+// The old module has confirmed it.
+claim before report.menu_text(_, request, listed, _) {
+  audit.confirm(_, request, listed) returned _
+}
 
 const nairobi_utc_offset = 3h  // Kenya has no daylight saving time.
 
