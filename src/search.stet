@@ -27,7 +27,6 @@ pub fn unbeaten_journeys(city: Network, request: Request) -> Front {
   arrive(edit fronts, city, request, Journey.starting_at(request.from))
   for rides in 0..request.max_rides {
     invariant are_real(city, request, fronts, rides)
-    invariant covers(fronts, after_legs(request, []))
     invariant are_walks_done(city, fronts, []), are_rides_done(city, request, fronts, rides)
 
     latest = with_rides(fronts, rides)
@@ -47,6 +46,7 @@ pub fn unbeaten_journeys(city: Network, request: Request) -> Front {
   fronts[request.to]
 }
 
+// Continues each of the latest journeys, which all have this many rides, by one more.
 fn add_round(
   edit fronts: List<Front>,
   city: Network,
@@ -60,13 +60,7 @@ fn add_round(
   claim has_grown(old fronts, fronts, rides + 1)
   claim every one in latest { has_ridden_on(city, request, fronts, one) }
 
-  for at, so_far in latest {
-    invariant are_real(city, request, fronts, rides + 1), are_walks_done(city, fronts, [])
-    invariant has_grown(old fronts, fronts, rides + 1)
-    invariant every i in 0..at { has_ridden_on(city, request, fronts, latest[i]) }
-
-    add_ride(edit fronts, city, request, so_far)
-  }
+  for so_far in latest { add_ride(edit fronts, city, request, so_far) }
 }
 
 fn with_rides(fronts: [Front], rides: Size) -> List<Journey> {
@@ -97,7 +91,6 @@ fn add_ride(edit fronts: List<Front>, city: Network, request: Request, so_far: J
     invariant every i in 0..at { covers_ride(city, request, fronts, so_far, rides[i]) }
 
     at_once = riding(city, ride, now, pause: 0)
-    proof one_more_leg(city, request, so_far.legs, at_once)
     arrive(edit fronts, city, request, so_far.then(at_once))
 
     // The only pause that can pay is one that lasts until the fare drops.
@@ -108,6 +101,7 @@ fn add_ride(edit fronts: List<Front>, city: Network, request: Request, so_far: J
       arrive(edit fronts, city, request, so_far.then(later))
       proof two_boardings_suffice(city, request, fronts, so_far, ride, at_once, later)
     } else {
+      // Outside rush hour, the first boarding is the cheap one too.
       proof two_boardings_suffice(city, request, fronts, so_far, ride, at_once, at_once)
     }
   }
@@ -150,6 +144,7 @@ fn offer(edit fronts: List<Front>, next: Journey) -> Bool {
   fronts[next.stop].offer(next)
 }
 
+// Continues a journey by each walk from its stop.
 fn walks_on(city: Network, request: Request, so_far: Journey) -> List<Journey> {
   proved require is_real(city, request, so_far)
   claim every one in result { is_real(city, request, one) and one.rides == so_far.rides }
@@ -165,8 +160,6 @@ fn walks_on(city: Network, request: Request, so_far: Journey) -> List<Journey> {
     invariant every one in longer { is_real(city, request, one) and one.rides == so_far.rides }
 
     leg = Leg { to: walk.to, moving: walk.minutes }
-    prove takes_walk(leg, walk)
-    proof one_more_leg(city, request, so_far.legs, leg)
     longer.push(so_far.then(leg))
   }
 

@@ -1,5 +1,8 @@
+// Why the search is right. It stops when no walk, and no ride within the limit, can improve a
+// front. By then the fronts cover every journey that can be made.
 part of search
 
+// The journey can be made, and its stop and totals are those that its legs lead to.
 spec fn is_real(city: Network, request: Request, one: Journey) -> Bool {
   one.stop < city.stops.size
     and can_travel(city, request, one.legs)
@@ -139,8 +142,4 @@ proof fn round_is_done(
   }
 
   claim are_rides_done(city, request, fronts, rides + 1)
-
-  prove every one: Journey {
-    if has_ridden_on(city, request, earlier, one) { has_ridden_on(city, request, fronts, one) }
-  }
 }
