@@ -10,3 +10,14 @@
 3. Each total equals the sum of its legs.
 4. I can really make each journey, within my limit on rides, and the old module prices and times it just as it's shown.
 5. The search misses no bargain: however I could make the trip, it finds a journey that's no dearer, no slower and has no more changes.
+
+## Other rules
+- Routes run all day in both directions, with the same waits and ride times, and every day has the same rush hours.
+- A ride's fare is set by the minute of boarding, after the wait. Boarding at 06:30 pays the rush fare, and boarding at 09:00 doesn't.
+- No ride is free, and no rush fare is below the usual one. The search relies on both, so a network that breaks either stops the program as it's loaded.
+- Walking is free and isn't a change. A journey may start or end with a walk, take several in a row, or be only walking, which is all that `--rides 0` allows.
+- Of journeys that tie on fare, time and changes, only one is listed.
+- Among the journeys within `--spare`, places on the menu go to the fastest, the cheapest, the one with fewest changes, and then the best value, counting a minute as 2 shillings.
+- The menu is printed fastest first. Its labels, such as "cheapest", compare only the listed journeys, and one that would fit them all is left off.
+- A stop's name is matched whole, in any case. A trip from a stop to itself is one free journey with no legs.
+- Seconds in `--at` are ignored, and a time after midnight is shown without a day.
