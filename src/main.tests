@@ -1,4 +1,5 @@
 import system { FakeEnv, FakeLog, FakeStdout }
+import tasks
 import server/scenarios { CommandResult, run_command }
 import ./old_planner { OldPlanners }
 
@@ -27,6 +28,62 @@ const kibera_menu = """
 test "a walk saves a second fare" with scenarios {
   with_tool(() => {
     expect run_command("plan kibera westlands --at 12:00") == CommandResult { stdout: kibera_menu }
+  })
+}
+
+test "the defaults are 4 rides, 45 spare minutes and 5 journeys" with scenarios {
+  expect Options { at: none } == Options { at: none, rides: 4, spare: 45, show: 5 }
+
+  with_tool(() => {
+    trip = "plan rongai parklands --at 08:10"
+    usual = run_command(trip)
+    expect usual == run_command("{trip} --rides 4 --spare 45 --show 5")
+    for option in ["--rides 3", "--spare 44", "--spare 46", "--show 4", "--show 6"] {
+      expect usual != run_command("{trip} {option}")
+    }
+  })
+}
+
+test "fares rise from 06:30 to 09:00 and from 16:30 to 19:30" with scenarios {
+  expect OldPlanner.nairobi().network().rush_hours.map(rush => (Int(rush.start), Int(rush.end)))
+    == [(6 * 60 + 30, 9 * 60), (16 * 60 + 30, 19 * 60 + 30)]
+
+  // The traveler boards 8 minutes after leaving.
+  with_tool(() => {
+    for (at, boards, fare) in [
+      ("06:21", "06:29", 80),
+      ("06:22", "06:30", 120),
+      ("08:51", "08:59", 120),
+      ("08:52", "09:00", 80),
+      ("16:21", "16:29", 80),
+      ("16:22", "16:30", 120),
+      ("19:21", "19:29", 120),
+      ("19:22", "19:30", 80),
+    ] {
+      printed = run_command("plan odeon roysambu --at {at} --show 1").stdout
+      expect printed.contains(
+        "{boards}  Ride route 45X to Roysambu             22 min  KSh {fare}\n"
+      )
+    }
+  })
+}
+
+test "seconds in --at are ignored" with scenarios {
+  with_tool(() => {
+    expect run_command("plan kibera westlands --at 12:00:59").stdout == kibera_menu
+  })
+}
+
+test "a stop's name is matched whole, and a trip to the same stop is free" with scenarios {
+  with_tool(() => {
+    for name in ["bus", "station", "kiberas", ""] {
+      expect run_command("plan '{name}' karen").exit_code == 2
+    }
+
+    expect run_command("plan 'bus station' 'BUS STATION' --at 23:59") == CommandResult {
+      stdout: "Bus Station to Bus Station, leaving at 23:59\n\n"
+        + "1. KSh 0, 0 min, no changes, arriving at 23:59\n",
+    }
   })
 }
 
@@ -64,4 +121,7 @@ test "no menu is printed if the old module disagrees"
 
 test "a journey leaves now, by Nairobi's clock" {
   expect departure(none) == 12 * 60  // A test starts at 09:00 UTC.
+
+  _ = tasks.sleep(12h + 7m)  // It's now tomorrow in Nairobi, but not by UTC.
+  expect departure(none) == 7
 }
