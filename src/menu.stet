@@ -20,8 +20,27 @@ pub spec fn none_is_beaten(listed: [Journey]) -> Bool {
   }
 }
 
+// It takes at most `spare` longer than the fastest that was found.
+pub spec fn is_in_time(one: Journey, found: [Journey], spare: Int) -> Bool {
+  every other in found { one.minutes <= other.minutes + spare }
+}
+
+// It's the fastest, the cheapest or the one with fewest changes, once any tie is broken.
+spec fn is_best_at_something(one: Journey, rivals: [Journey]) -> Bool {
+  (every rival in rivals { (one.minutes, one.fare) <= (rival.minutes, rival.fare) })
+    or (every rival in rivals { (one.fare, one.minutes) <= (rival.fare, rival.minutes) })
+    or (every rival in rivals {
+      (one.changes(), one.minutes) <= (rival.changes(), rival.minutes)
+    })
+}
+
+// A minute counts as 2 shillings.
+spec fn whole_cost(one: Journey) -> Int { one.fare + 2 * one.minutes }
+
 // Returns up to `size` journeys, fastest first, that take at most `spare` longer than the fastest.
 pub fn choose(unbeaten: Front, spare: Minutes, size: MenuSize) -> List<Journey> {
+  spec rivals = unbeaten.journeys.filter(one => is_in_time(one, unbeaten.journeys, spare))
+
   claim result.size <= size, none_is_beaten(result)
   claim every one in result { unbeaten.journeys.has(one) }
 
@@ -30,20 +49,70 @@ pub fn choose(unbeaten: Front, spare: Minutes, size: MenuSize) -> List<Journey> 
     any one in result { one.minutes <= found.minutes }
   }
 
+  // It keeps to the spare time, and is printed fastest first.
+  claim every one in result { is_in_time(one, unbeaten.journeys, spare) }
+  claim every i in 1..result.size { result[i - 1].minutes <= result[i].minutes }
+
+  // Within that time, the second place goes to the cheapest, and the third to the fewest changes.
+  claim every rival in rivals {
+    if size >= 2 {
+      any one in result { one.fare <= rival.fare }
+    }
+  }
+
+  claim every rival in rivals {
+    if size >= 3 {
+      any one in result { one.changes() <= rival.changes() }
+    }
+  }
+
+  // A journey only loses its place on a full menu, and not to one that's just worse value.
+  claim every rival in rivals { result.has(rival) or result.size == size }
+  claim every rival in rivals {
+    result.has(rival) or every one in result {
+      is_best_at_something(one, rivals) or whole_cost(one) <= whole_cost(rival)
+    }
+  }
+
   fastest = unbeaten.journeys.min_by(one => (one.minutes, one.fare)) else return []
   in_time = unbeaten.journeys.filter(one => one.minutes - fastest.minutes <= spare)
-  by_merit(in_time, fastest).first_items(size).sorted_by(one => (one.minutes, one.fare))
+  prove in_time == rivals
+  ranked = by_merit(in_time, fastest)
+  placed = ranked.first_items(size)
+  prove every rival in rivals {
+    placed.has(rival) or every one in placed {
+      is_best_at_something(one, rivals) or whole_cost(one) <= whole_cost(rival)
+    }
+  }
+
+  placed.sorted_by(one => (one.minutes, one.fare))
 }
 
 // Puts the fastest first, then the cheapest, then the one with fewest changes, and then the rest by
 // their value for money.
 fn by_merit(journeys: [Journey], fastest: Journey) -> List<Journey> {
-  claim is_permutation(result, journeys)
-  claim if journeys.has(fastest) { result[0] == fastest }
+  proved require none_is_beaten(journeys), journeys.has(fastest)
+  proved require every one in journeys {
+    (fastest.minutes, fastest.fare) <= (one.minutes, one.fare)
+  }
+
+  claim is_permutation(result, journeys), result[0] == fastest
+  claim any i in 0..min(2, result.size) {
+    every one in journeys { result[i].fare <= one.fare }
+  }
+
+  claim any i in 0..min(3, result.size) {
+    every one in journeys { result[i].changes() <= one.changes() }
+  }
+
+  claim every i, one in result {
+    is_best_at_something(one, journeys)
+      or every j in i..result.size { whole_cost(one) <= whole_cost(result[j]) }
+  }
 
   cheapest = journeys.min_by(one => (one.fare, one.minutes)) else return []
   simplest = journeys.min_by(one => (one.changes(), one.minutes)) else return []
-  journeys.sorted_by(one => {
+  ranked = journeys.sorted_by(one => {
     (
       one != fastest,
       one != cheapest,
@@ -51,4 +120,13 @@ fn by_merit(journeys: [Journey], fastest: Journey) -> List<Journey> {
       one.fare + one.minutes * shillings_per_minute,
     )
   })
+
+  prove every i, one in ranked {
+    every j, other in ranked { i == j or one != other }
+  }
+
+  prove ranked[0] == fastest
+  prove cheapest == fastest or ranked[1] == cheapest
+  prove simplest == fastest or ranked[1] == simplest or ranked[2] == simplest
+  ranked
 }
