@@ -2,7 +2,7 @@
 // agreement with it is checked on every run.
 import ./journey { Journey, Request }
 import ./network { Minutes }
-import ./old_planner { OldPlanner, Quote, Step }
+import ./old_planner { OldPlanner, OldPlanners, Quote, Step }
 
 pub table Disagreement | message: LogLine {
   impossible_leg       | "the old planner says that a journey can't be made"
@@ -10,7 +10,46 @@ pub table Disagreement | message: LogLine {
   other_fastest        | "the old planner disagrees about the fastest journey"
 }
 
+// The old module has been asked to price this request, and answered with the same legs and totals.
+pub spec fn was_priced_alike(request: Request, one: Journey) -> Bool {
+  any OldPlanners.price(_, asked, _) returned quoted {
+    asked == request
+      and quoted.legs == one.legs
+      and quoted.minutes == one.minutes
+      and quoted.fare == one.fare
+  }
+}
+
+// The old search has found a trip for this request, and the old module timed it at this many
+// minutes.
+pub spec fn old_fastest_took(request: Request, minutes: Int) -> Bool {
+  any OldPlanners.fastest(_, searched) returned some(found) {
+    searched == request
+      and any OldPlanners.price(_, asked, steps) returned quoted {
+        asked == request and steps == found and quoted.minutes == minutes
+      }
+  }
+}
+
+// The fastest of the journeys takes exactly as long as the old search's, or neither has any.
+pub spec fn has_old_fastest(request: Request, journeys: [Journey]) -> Bool {
+  if journeys.is_empty() {
+    OldPlanners.fastest(_, request) returned none
+  } else {
+    any one in journeys {
+      old_fastest_took(request, one.minutes)
+        and every other in journeys { one.minutes <= other.minutes }
+    }
+  }
+}
+
 pub fn confirm(planner: OldPlanner, request: Request, journeys: [Journey]) {
+  claim if succeeds {
+    every one in journeys { was_priced_alike(request, one) }
+  }
+
+  claim if succeeds { has_old_fastest(request, journeys) }
+
   for listed in journeys {
     steps = listed.legs.map(leg => Step { route: leg.route, to: leg.to, pause: leg.pause })
     ours = Quote { legs: listed.legs, minutes: listed.minutes, fare: listed.fare }

@@ -5,7 +5,7 @@ import ./audit { Disagreement }
 import ./journey { Leg, Request }
 import ./menu { MenuSize }
 import ./network { MinuteOfDay, Minutes, Network, StopId }
-import ./old_planner { OldPlanner }
+import ./old_planner { OldPlanner, OldPlanners }
 import ./report
 import ./search
 import ./travel
@@ -28,6 +28,16 @@ claim before report.menu_text(city, request, listed, _) {
 claim before report.menu_text(_, request, listed, _) {
   audit.confirm(_, request, listed) returned _
 }
+
+// **The fastest journey takes exactly as long as the old one,** and the old module has priced and
+// timed each journey just as it's listed.
+claim before report.menu_text(_, request, listed, _) {
+  audit.has_old_fastest(request, listed)
+    and every one in listed { audit.was_priced_alike(request, one) }
+}
+
+// The old module that's asked is always Nairobi's.
+claim never uses OldPlanners.for_town
 
 const nairobi_utc_offset = 3h  // Kenya has no daylight saving time.
 

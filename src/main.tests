@@ -1,7 +1,6 @@
 import system { FakeEnv, FakeLog, FakeStdout }
 import tasks
 import server/scenarios { CommandResult, run_command }
-import ./old_planner { OldPlanners }
 
 fn with_tool(scene: fn()) { scenarios.run(main, autostart: false, scene) }
 
