@@ -1,8 +1,10 @@
+part proofs/main
+
 import cli
 import io
 import time
 import ./audit { Disagreement }
-import ./journey { Leg, Request }
+import ./journey { Journey, Leg, Request }
 import ./menu { MenuSize }
 import ./network { MinuteOfDay, Minutes, Network, StopId }
 import ./old_planner { OldPlanner, OldPlanners }
@@ -24,6 +26,36 @@ claim before report.menu_text(city, request, listed, _) {
   }
 }
 
+// Nor is a listed journey beaten by any other way to make the trip.
+claim before report.menu_text(city, request, listed, _) {
+  every one in listed { travel.is_unbeatable(city, request, one) }
+}
+
+// The menu is for the old module's network, and for the trip that's on the command line.
+claim before report.menu_text(city, request, _, _) {
+  OldPlanners.network returned city and any cli.read<Command> returned :plan(from, to, options) {
+    city.is_named(request.from, from)
+      and city.is_named(request.to, to)
+      and request.max_rides == options.rides
+      and if options.at is some(at) { request.depart == at.hour * 60 + at.minute }
+  }
+}
+
+// It keeps to --show and --spare.
+claim before report.menu_text(city, request, listed, _) {
+  any cli.read<Command> returned :plan(_, _, options) {
+    listed.size <= options.show
+      and every one in listed { travel.is_in_time(city, request, one.minutes, options.spare) }
+  }
+}
+
+// It does as well as any way to make the trip within --spare, as far as --show has room.
+claim before report.menu_text(city, request, listed, _) {
+  any cli.read<Command> returned :plan(_, _, options) {
+    matches_every_rival(city, request, listed, options)
+  }
+}
+
 // The old module has confirmed it.
 claim before report.menu_text(_, request, listed, _) {
   audit.confirm(_, request, listed) returned _
@@ -38,6 +70,21 @@ claim before report.menu_text(_, request, listed, _) {
 
 // The old module that's asked is always Nairobi's.
 claim never uses OldPlanners.for_town
+
+spec fn matches_every_rival(
+  city: Network,
+  request: Request,
+  listed: [Journey],
+  options: Options,
+) -> Bool {
+  every legs: List<Leg> {
+    rival = travel.after_legs(request, legs)
+    if travel.answers(city, request, legs)
+        and travel.is_in_time(city, request, rival.minutes, options.spare) {
+      menu.matches(listed, options.show, rival)
+    }
+  }
+}
 
 const nairobi_utc_offset = 3h  // Kenya has no daylight saving time.
 
@@ -94,6 +141,7 @@ fn plan(planner: OldPlanner, from: Str, to: Str, options: Options) -> Text {
 
   unbeaten = search.unbeaten_journeys(city, request)
   listed = menu.choose(unbeaten, options.spare, options.show)
+  proof menu_matches_every_rival(city, request, unbeaten.journeys, listed, options)
   audit.confirm(planner, request, listed)
   if listed.is_empty() { fail NoJourney { max_rides: request.max_rides } }
   report.menu_text(city, request, listed, left_out: unbeaten.journeys.size - listed.size)

@@ -2,6 +2,7 @@
 import ./front { Front }
 import ./journey { Journey }
 import ./network { Minutes }
+import ./travel { Progress }
 
 // At this rate, ten minutes' walk is worth a short ride's fare.
 const shillings_per_minute = 2
@@ -23,6 +24,15 @@ pub spec fn none_is_beaten(listed: [Journey]) -> Bool {
 // It takes at most `spare` longer than the fastest that was found.
 pub spec fn is_in_time(one: Journey, found: [Journey], spare: Int) -> Bool {
   every other in found { one.minutes <= other.minutes + spare }
+}
+
+// Two places are enough to match a rival's fare, and three to match its changes. A menu with a
+// place to spare has one journey that matches it in every way.
+pub spec fn matches(listed: [Journey], places: Int, rival: Progress) -> Bool {
+  (places < 2 or any one in listed { one.fare <= rival.fare })
+    and (places < 3 or any one in listed { one.changes() <= max(rival.rides - 1, 0) })
+    and (listed.size == places
+      or any one in listed { travel.is_no_worse(travel.progress_of(one), rival) })
 }
 
 // It's the fastest, the cheapest or the one with fewest changes, once any tie is broken.
@@ -54,17 +64,7 @@ pub fn choose(unbeaten: Front, spare: Minutes, size: MenuSize) -> List<Journey> 
   claim every i in 1..result.size { result[i - 1].minutes <= result[i].minutes }
 
   // Within that time, the second place goes to the cheapest, and the third to the fewest changes.
-  claim every rival in rivals {
-    if size >= 2 {
-      any one in result { one.fare <= rival.fare }
-    }
-  }
-
-  claim every rival in rivals {
-    if size >= 3 {
-      any one in result { one.changes() <= rival.changes() }
-    }
-  }
+  claim every rival in rivals { matches(result, size, travel.progress_of(rival)) }
 
   // A journey only loses its place on a full menu, and not to one that's just worse value.
   claim every rival in rivals { result.has(rival) or result.size == size }

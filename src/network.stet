@@ -29,7 +29,13 @@ pub data Network { stops: List<Stop>, rush_hours: List<RushHour> }
     stop.rides.all(ride => ride.to < stops.size) and stop.walks.all(walk => walk.to < stops.size)
   }
 
+pub spec fn Network.is_named(self, stop: Int, name: Str) -> Bool {
+  0 <= stop < @stops.size and unicode.name_key(@stops[stop].name) == unicode.name_key(name)
+}
+
 pub fn Network.find_stop(self, name: Str) -> StopId? {
+  claim if result is some(stop) { @is_named(stop, name) }
+
   key = unicode.name_key(name)
   @stops.find_where(stop => unicode.name_key(stop.name) == key)
 }

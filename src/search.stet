@@ -15,6 +15,7 @@ pub fn unbeaten_journeys(city: Network, request: Request) -> Front {
 
   // **Each journey can really be made,** within the limit on rides.
   claim every found in result.journeys { answers(city, request, found.legs) }
+  claim every found in result.journeys { progress_of(found) == after_legs(request, found.legs) }
 
   // **No bargain is missed,** whatever detours and pauses it takes.
   claim every legs: List<Leg> {

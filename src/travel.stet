@@ -66,3 +66,20 @@ pub spec fn answers(city: Network, request: Request, legs: [Leg]) -> Bool {
   end = after_legs(request, legs)
   can_travel(city, request, legs) and end.stop == request.to and end.rides <= request.max_rides
 }
+
+// A journey of this many minutes takes at most `spare` longer than any way to make the trip.
+pub spec fn is_in_time(city: Network, request: Request, minutes: Int, spare: Int) -> Bool {
+  every legs: List<Leg> {
+    if answers(city, request, legs) { minutes <= after_legs(request, legs).minutes + spare }
+  }
+}
+
+// Any way to make the trip that's no worse than this journey only ties with it.
+pub spec fn is_unbeatable(city: Network, request: Request, one: Journey) -> Bool {
+  every legs: List<Leg> {
+    rival = after_legs(request, legs)
+    if answers(city, request, legs) and is_no_worse(rival, progress_of(one)) {
+      rival == progress_of(one)
+    }
+  }
+}

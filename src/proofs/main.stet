@@ -1,0 +1,42 @@
+part of main
+
+// Any way to make the trip in time is no better than a journey that the menu had to consider.
+proof fn menu_matches_every_rival(
+  city: Network,
+  request: Request,
+  found: [Journey],
+  listed: [Journey],
+  options: Options,
+) {
+  require every one in found { travel.answers(city, request, one.legs) }
+  require every one in found {
+    travel.progress_of(one) == travel.after_legs(request, one.legs)
+  }
+
+  require every legs: List<Leg> {
+    if travel.answers(city, request, legs) {
+      any one in found {
+        travel.is_no_worse(travel.progress_of(one), travel.after_legs(request, legs))
+      }
+    }
+  }
+
+  require every one in found {
+    if menu.is_in_time(one, found, options.spare) {
+      menu.matches(listed, options.show, travel.progress_of(one))
+    }
+  }
+
+  claim matches_every_rival(city, request, listed, options)
+
+  prove every legs: List<Leg> {
+    rival = travel.after_legs(request, legs)
+    if travel.answers(city, request, legs)
+        and travel.is_in_time(city, request, rival.minutes, options.spare) {
+      any one in found {
+        travel.is_no_worse(travel.progress_of(one), rival)
+          and menu.is_in_time(one, found, options.spare)
+      }
+    }
+  }
+}
