@@ -68,6 +68,23 @@ claim before report.menu_text(_, request, listed, _) {
     and every one in listed { audit.was_priced_alike(request, one) }
 }
 
+// Apart from help and the list of stops, all that's printed is such a menu.
+claim before Console.print(text) {
+  report.menu_text returned text or cli.read<Command> returned :stops
+} except [cli.read, cli.report]
+
+claim never uses Stdout except [Console.print, cli.read, cli.report]
+
+// It only says that there's no journey if there's none, and the old search found none either.
+claim before io.report(code, _) {
+  if code == 1 {
+    any search.unbeaten_journeys(city, request) returned _ {
+      OldPlanners.fastest(_, request) returned none
+        and every legs: List<Leg> { not travel.answers(city, request, legs) }
+    }
+  }
+}
+
 // The old module that's asked is always Nairobi's.
 claim never uses OldPlanners.for_town
 
