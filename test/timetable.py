@@ -1,0 +1,50 @@
+"""Nairobi's rides and walks, for menus.py. Only the table of routes and paths comes from the old
+module. Times and fares are worked out again here, so keep this apart from the code that it checks.
+"""
+import itertools
+import json
+import math
+import os
+import subprocess
+from typing import NamedTuple
+
+RUSH_HOURS = [("06:30", "09:00"), ("16:30", "19:30")]
+
+
+class Ride(NamedTuple):
+    wait: int
+    minutes: int
+    fare: int
+    rush_fare: int
+
+
+def read_network():
+    env = {**os.environ, "GOCACHE": os.path.abspath("go-cache"), "GOPATH": os.path.abspath("go")}
+    folder = os.path.dirname(os.path.abspath(__file__))
+    printed = subprocess.check_output(["go", "run", "print_network.go"], cwd=folder, env=env)
+    return json.loads(printed)
+
+
+def rides_on(route):
+    for (on, start), (off, end) in itertools.permutations(enumerate(route["Stops"]), 2):
+        minutes = sum(route["Minutes"][min(on, off):max(on, off)])
+        fare = route["BaseFare"] + route["StopFare"] * abs(on - off)
+        surcharge = 10 * math.ceil(fare * route["RushPercent"] / 1000)
+        ride = Ride(route["Wait"], minutes, fare, fare + surcharge)
+        yield (STOPS[start], STOPS[end], route["Name"]), ride
+
+
+def is_rush(clock):
+    return any(start <= clock < end for start, end in RUSH_HOURS)
+
+
+NETWORK = read_network()
+STOPS = NETWORK["Stops"]
+
+# By the names of the two stops, and for a ride, its route's.
+RIDES = {key: ride for route in NETWORK["Routes"] for key, ride in rides_on(route)}
+WALKS = {
+    (STOPS[start], STOPS[end]): path["Minutes"]
+    for path in NETWORK["Paths"]
+    for start, end in itertools.permutations([path["A"], path["B"]])
+}
