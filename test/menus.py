@@ -1,21 +1,49 @@
 #!/usr/bin/env python3
 """Runs the built program between every two stops, and checks the menus as they're printed."""
 import itertools
+import math
 import os
 import re
 import subprocess
+from concurrent.futures import ThreadPoolExecutor
+from typing import NamedTuple
 
 import timetable
 
 TIMES = ["05:50", "06:29", "08:10", "08:55", "12:00", "16:00", "18:45", "19:29", "23:59"]
-NO_LIMITS = ["--rides", str(2**56), "--spare", str(2**63 - 1), "--show", str(2**63 - 1)]
-SUMMARY = re.compile(r"\d+\. KSh (\d+), (\d+) min, (no|\d+) changes?, arriving at (\d\d:\d\d)")
+DEFAULTS = {"rides": 4, "spare": 45, "show": 5}
+WHOLE_MENU = {"spare": 2**63 - 1, "show": 2**63 - 1}
+NO_LIMITS = {"rides": 2**56, **WHOLE_MENU}
+
+# Their number has no factor in common with that of the times or the stops, so that they all mix.
+TIGHT_LIMITS = [
+    {"rides": 0},
+    {"rides": 1, "spare": 120},
+    {"rides": 2, "spare": 10},
+    {"rides": 3, "show": 1},
+    {"spare": 0},
+    {"spare": 30, "show": 2},
+    {"spare": 90, "show": 3},
+]
+
+SUMMARY = re.compile(
+    r"(\d+)\. KSh (\d+), (\d+) min, (no|\d+) changes?, arriving at (\d\d:\d\d)(?: \((.+)\))?"
+)
 LINE = re.compile(r"   (\d\d:\d\d)  (.+?) +(\d+) min(?:  KSh (\d+))?")
 RIDE = re.compile(r"Ride route (\S+) to (.+)")
+FOOTER = re.compile(r"Raise --spare or --show to see ([1-9]\d*) more journeys?\.")
+LABELS = {"fastest": "minutes", "cheapest": "fare", "fewest changes": "changes"}
+
+
+class Totals(NamedTuple):
+    minutes: int
+    fare: int
+    changes: int
 
 
 def run(*args):
-    return subprocess.check_output([os.environ["PROGRAM"], *args], text=True)
+    done = subprocess.run([os.environ["PROGRAM"], *args], capture_output=True, text=True)
+    return done.returncode, done.stdout
 
 
 def minutes_between(start, end):
@@ -48,8 +76,7 @@ def check_legs(journey, trip):
     assert here == destination, journey
 
 
-def checked_totals(journey, trip, depart):
-    check_legs(journey, trip)
+def checked_totals(journey, depart, max_rides):
     summary, *lines = journey.splitlines()
     fares, minutes = [], 0
     for line in lines:
@@ -59,24 +86,84 @@ def checked_totals(journey, trip, depart):
         if fare:
             fares.append(int(fare))
 
-    fare, length, changes, arrival = SUMMARY.match(summary).groups()
-    totals = (int(fare), int(length), 0 if changes == "no" else int(changes))
-    assert totals == (sum(fares), minutes, len(fares[1:])), journey
+    _, fare, length, changes, arrival, _ = SUMMARY.fullmatch(summary).groups()
+    totals = Totals(int(length), int(fare), 0 if changes == "no" else int(changes))
+    assert totals == (minutes, sum(fares), len(fares[1:])), journey
     assert minutes_between(depart, arrival) == minutes, journey
+    assert len(fares) <= max_rides, journey
     return totals
 
 
-stops = run("stops").splitlines()
-assert stops == sorted(timetable.STOPS)
+def check_labels(journeys, listed):
+    for place, (journey, one) in enumerate(zip(journeys, listed), start=1):
+        earned = []
+        for label, field in LABELS.items():
+            costs = [getattr(other, field) for other in listed]
+            if min(costs) == getattr(one, field) < max(costs):
+                earned.append(label)
 
-trips = itertools.product(stops, repeat=2)
-for trip, depart, limits in zip(trips, itertools.cycle(TIMES), itertools.cycle([[], NO_LIMITS])):
-    menu = run("plan", *trip, "--at", depart, *limits)
-    assert menu.startswith(f"{trip[0]} to {trip[1]}, leaving at {depart}\n\n"), menu
-    journeys = [part for part in menu.split("\n\n") if part[0].isdigit()]
-    listed = [checked_totals(journey, trip, depart) for journey in journeys]
-    assert listed and (limits or len(listed) <= 5), menu
-    assert not (limits and "Raise" in menu), menu
-    assert listed == sorted(listed, key=lambda totals: totals[1]), menu
+        number, *_, labels = SUMMARY.match(journey).groups("")
+        assert (int(number), labels) == (place, ", ".join(earned)), journeys
+
+
+def checked_menu(trip, depart, options):
+    """Returns the totals of each listed journey, and how many more the menu says that there are."""
+    flags = [word for name, value in options.items() for word in (f"--{name}", str(value))]
+    exit_code, menu = run("plan", *trip, "--at", depart, *flags)
+    max_rides = (DEFAULTS | options)["rides"]
+    fastest = timetable.fastest_from(trip[0], max_rides)[trip[1]]
+    assert exit_code == (1 if fastest == math.inf else 0), (trip, depart, options)
+    if exit_code == 1:
+        assert menu == "", menu
+        return [], 0
+
+    heading, *journeys = menu.removesuffix("\n").split("\n\n")
+    assert heading == f"{trip[0]} to {trip[1]}, leaving at {depart}", menu
+    left_out = 0
+    if footer := FOOTER.fullmatch(journeys[-1]):
+        left_out = int(footer[1])
+        journeys.pop()
+
+    for journey in journeys:
+        check_legs(journey, trip)
+
+    listed = [checked_totals(journey, depart, max_rides) for journey in journeys]
+    check_labels(journeys, listed)
+    assert listed == sorted(listed) and listed[0].minutes == fastest, menu
     for one, other in itertools.permutations(listed, 2):
         assert any(a > b for a, b in zip(one, other)), menu
+
+    return listed, left_out
+
+
+def merits(unbeaten, spare):
+    """Ranks each journey that's in time, as NOTES.md does. The lowest rank gets the first place."""
+    in_time = [one for one in unbeaten if one.minutes <= unbeaten[0].minutes + spare]
+    ranks = {one: (3, one.fare + 2 * one.minutes) for one in in_time}
+    if in_time:
+        ranks[min(in_time, key=lambda one: (one.changes, one.minutes))] = (2,)
+        ranks[min(in_time, key=lambda one: (one.fare, one.minutes))] = (1,)
+        ranks[min(in_time)] = (0,)
+    return ranks
+
+
+def check_plan(trip, depart, options):
+    """Compares a menu with the one that has no limit on spare time or on its length."""
+    limits = DEFAULTS | options
+    listed, left_out = checked_menu(trip, depart, options)
+    unbeaten, still_left_out = checked_menu(trip, depart, options | WHOLE_MENU)
+    case = (trip, depart, options, listed, unbeaten)
+    assert (left_out, still_left_out) == (len(unbeaten) - len(listed), 0), case
+
+    ranks = merits(unbeaten, limits["spare"])
+    assert all(one in ranks for one in listed), case
+    assert sorted(ranks[one] for one in listed) == sorted(ranks.values())[:limits["show"]], case
+
+
+stops = sorted(timetable.STOPS)
+assert run("stops") == (0, "".join(f"{stop}\n" for stop in stops))
+
+with ThreadPoolExecutor(max_workers=4) as pool:
+    for choices in [{}, NO_LIMITS], TIGHT_LIMITS:
+        trips = itertools.product(stops, repeat=2)
+        list(pool.map(check_plan, trips, itertools.cycle(TIMES), itertools.cycle(choices)))

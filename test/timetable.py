@@ -1,6 +1,7 @@
 """Nairobi's rides and walks, for menus.py. Only the table of routes and paths comes from the old
 module. Times and fares are worked out again here, so keep this apart from the code that it checks.
 """
+import functools
 import itertools
 import json
 import math
@@ -36,6 +37,27 @@ def rides_on(route):
 
 def is_rush(clock):
     return any(start <= clock < end for start, end in RUSH_HOURS)
+
+
+def walk_on(earliest):
+    for _ in STOPS:
+        for (start, end), minutes in WALKS.items():
+            earliest[end] = min(earliest[end], earliest[start] + minutes)
+
+
+@functools.cache
+def fastest_from(origin, max_rides):
+    """Returns the fewest minutes to each stop, which are infinite if it's out of reach."""
+    if max_rides == 0:
+        earliest = {stop: 0 if stop == origin else math.inf for stop in STOPS}
+    else:
+        before = fastest_from(origin, min(max_rides, len(STOPS)) - 1)
+        earliest = dict(before)
+        for (start, end, _), ride in RIDES.items():
+            earliest[end] = min(earliest[end], before[start] + ride.wait + ride.minutes)
+
+    walk_on(earliest)
+    return earliest
 
 
 NETWORK = read_network()
