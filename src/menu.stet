@@ -121,6 +121,7 @@ fn by_merit(journeys: [Journey], fastest: Journey) -> List<Journey> {
     )
   })
 
+  // No journey is here twice, so the three that sort first fill at most three places.
   prove every i, one in ranked {
     every j, other in ranked { i == j or one != other }
   }

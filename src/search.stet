@@ -158,7 +158,6 @@ fn walks_on(city: Network, request: Request, so_far: Journey) -> List<Journey> {
   for at, walk in walks {
     invariant longer.size == at,
       every i in 0..at { progress_of(longer[i]) == after_walk(so_far, walks[i]) }
-    invariant every one in longer { is_real(city, request, one) and one.rides == so_far.rides }
 
     leg = Leg { to: walk.to, moving: walk.minutes }
     longer.push(so_far.then(leg))

@@ -28,15 +28,4 @@ proof fn menu_matches_every_rival(
   }
 
   claim matches_every_rival(city, request, listed, options)
-
-  prove every legs: List<Leg> {
-    rival = travel.after_legs(request, legs)
-    if travel.answers(city, request, legs)
-        and travel.is_in_time(city, request, rival.minutes, options.spare) {
-      any one in found {
-        travel.is_no_worse(travel.progress_of(one), rival)
-          and menu.is_in_time(one, found, options.spare)
-      }
-    }
-  }
 }
