@@ -31,13 +31,18 @@ claim before report.menu_text(city, request, listed, _) {
   every one in listed { travel.is_unbeatable(city, request, one) }
 }
 
-// The menu is for the old module's network, and for the trip that's on the command line.
-claim before report.menu_text(city, request, _, _) {
-  OldPlanners.network returned city and any cli.read<Command> returned :plan(from, to, options) {
-    city.is_named(request.from, from)
-      and city.is_named(request.to, to)
-      and request.max_rides == options.rides
-      and if options.at is some(at) { request.depart == at.hour * 60 + at.minute }
+// The menu is for the trip that was asked for.
+claim before report.menu_text(city, request, _, _) { was_requested(city, request) }
+
+// It's the one that was chosen from that trip's search, and says how many it leaves out.
+claim before report.menu_text(city, request, listed, left_out) {
+  any cli.read<Command> returned :plan(_, _, options) {
+    any search.unbeaten_journeys(searched, asked) returned unbeaten {
+      searched == city
+        and asked == request
+        and menu.choose(unbeaten, options.spare, options.show) returned listed
+        and listed.size + left_out == unbeaten.journeys.size
+    }
   }
 }
 
@@ -79,7 +84,8 @@ claim never uses Stdout except [Console.print, cli.read, cli.report]
 claim before io.report(code, _) {
   if code == 1 {
     any search.unbeaten_journeys(city, request) returned _ {
-      OldPlanners.fastest(_, request) returned none
+      was_requested(city, request)
+        and OldPlanners.fastest(_, request) returned none
         and every legs: List<Leg> { not travel.answers(city, request, legs) }
     }
   }
@@ -87,6 +93,16 @@ claim before io.report(code, _) {
 
 // The old module that's asked is always Nairobi's.
 claim never uses OldPlanners.for_town
+
+// The network is the old module's, and the stops, limit on rides and time are the command line's.
+spec fn was_requested(city: Network, request: Request) -> Bool {
+  OldPlanners.network returned city and any cli.read<Command> returned :plan(from, to, options) {
+    city.is_named(request.from, from)
+      and city.is_named(request.to, to)
+      and request.max_rides == options.rides
+      and if options.at is some(at) { request.depart == at.hour * 60 + at.minute }
+  }
+}
 
 spec fn matches_every_rival(
   city: Network,
