@@ -17,7 +17,7 @@
 - No ride is free, and no rush fare is below the usual one. The search relies on both, so a network that breaks either stops the program as it's loaded.
 - Walking is free and isn't a change. A journey may start or end with a walk, take several in a row, or be only walking, which is all that `--rides 0` allows.
 - Of journeys that tie on fare, time and changes, only one is listed.
-- Among the journeys within `--spare`, places on the menu go to the fastest, the cheapest, the one with fewest changes, and then the best value, counting a minute as 2 shillings.
+- Among the journeys within `--spare`, places on the menu go to the fastest, the cheapest, the one with fewest changes, and then the best value, counting a minute as 2 shillings. Of those with fewest changes, the faster gets that place. Of two that are equal value, either may get the last.
 - The menu is printed fastest first. Its labels, such as "cheapest", compare only the listed journeys, and one that would fit them all is left off.
 - A stop's name is matched whole, in any case. A trip from a stop to itself is one free journey with no legs.
 - Seconds in `--at` are ignored, and a time after midnight is shown without a day.

@@ -38,11 +38,21 @@ It exits with 1 if there's no journey, 2 for an unknown stop or a wrong option, 
 
 ## How sure it is
 **Proved,** for any network that the old module hands over (src/travel.stet says which journeys can be made on one):
-- No listed journey is beaten by another on fare, time and changes together.
-- Each journey's totals equal the sums of its legs.
-- Each listed journey can be made, within the limit on rides, and no such journey is faster than the fastest one listed.
-- However you could make the trip within that limit, with any detours and pauses, the search finds a journey that's no dearer, no slower and has no more changes. `--spare` and `--show` may then leave it off the menu.
+- The menu is for the stops, the `--at` and the `--rides` that were read from the command line.
+- Each listed journey can be made within that limit on rides, and its totals equal the sums of its legs.
+- No listed journey is beaten on fare, time and changes together, by another on the menu or by any other way to make the trip.
+- However you could make the trip, with any detours and pauses, the search finds a journey that's no dearer, no slower and has no more changes.
+- The menu is in order of time, and starts with a fastest possible journey. It lists at most `--show`, and none takes more than `--spare` longer than the first.
+- Of all the ways to make the trip within `--spare`, the menu has a cheapest if `--show` is at least 2, and one with fewest changes if it's at least 3. Its other places go to the best value that the search found, and it only leaves out such a journey when it's full.
+- It only says that there's no journey if there's none.
+- Apart from help and the list of stops, nothing but such a menu goes to standard output.
 
-**Checked on every run,** before anything is printed: the old module gives each listed leg and total the same fare and time, and its own fastest trip takes exactly as long as the menu's. It's proved that no menu skips this check, but the check itself is only tested.
+These proofs start once the command line has been parsed and the network loaded, and stop at the journeys that are handed to src/report.stet to be put into words. They don't say that a run ends, or that it doesn't panic or refuse a trip with exit code 2 or 3.
 
-**Only tested:** the Go code, reading the command line, which journeys other than the fastest get a place on the menu, and printing it. So is that the search ends without a panic. It's compared with a slow model and with the old search on random towns, and test/menus.py checks a printed menu for every pair of Nairobi's stops.
+**Checked on every run,** since nothing can be proved about Go code: the old module gives each listed leg and total the same fare and time, and its own fastest trip takes exactly as long as the menu's. The check itself is proved: no menu is printed unless the old module gave those answers for that trip, and "no journey" isn't unless the old search found none. The network is also checked as it's loaded, for a free ride, a rush fare below the usual one, or a stop that doesn't exist.
+
+**Only tested:**
+- The Go code, including Nairobi's rush hours and the network that it hands over. The search is compared with a slow model and with the old search on random towns.
+- Parsing the command line, its defaults, the time when there's no `--at`, and that each stop can be found by its name.
+- That the check against the old module lets a right menu through, and that a run ends without a panic.
+- The menu's text. For every pair of Nairobi's stops, at one of nine times of day and with a few choices of options, test/menus.py follows each printed line across the network, and works out its time and fare again. It also checks the totals, the labels, the fastest time, which journeys got a place, and that the menu keeps to `--rides`, `--spare` and `--show`.
