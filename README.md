@@ -43,7 +43,7 @@ It exits with 1 if there's no journey, 2 for an unknown stop or a wrong option, 
 - No listed journey is beaten on fare, time and changes together, by another on the menu or by any other way to make the trip.
 - However you could make the trip, with any detours and pauses, the search finds a journey that's no dearer, no slower and has no more changes.
 - The menu is in order of time, and starts with a fastest possible journey. It lists at most `--show`, and none takes more than `--spare` longer than the first.
-- Of all the ways to make the trip within `--spare`, the menu has a cheapest if `--show` is at least 2, and one with fewest changes if it's at least 3. Its other places go to the best value that the search found, and it only leaves out such a journey when it's full.
+- Of all the ways to make the trip within `--spare`, the menu has a cheapest if `--show` is at least 2, and one with fewest changes if it's at least 3. Its other places go to the best value among the unbeaten journeys within `--spare`, and it only leaves one of those out when it's full.
 - It only says that there's no journey if there's none.
 - Apart from help and the list of stops, nothing but such a menu goes to standard output.
 
