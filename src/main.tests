@@ -30,6 +30,25 @@ test "a walk saves a second fare" with scenarios {
   })
 }
 
+test "the last line names just the options that have to be raised" with scenarios {
+  with_tool(() => {
+    // Five journeys fill this menu, and the other two take too long.
+    for (options, last_line) in [
+      ("", "Raise --spare and --show to see 2 more journeys."),
+      ("--show 7", "Raise --spare to see 2 more journeys."),
+      ("--spare 144", "Raise --show to see 2 more journeys."),
+      ("--spare 143 --show 7", "Raise --spare to see 1 more journey."),
+      ("--spare 144 --show 6", "Raise --show to see 1 more journey."),
+    ] {
+      printed = run_command("plan railways embakasi --at 06:28 {options}").stdout
+      expect printed.lines().last() == last_line
+    }
+
+    whole = run_command("plan railways embakasi --at 06:28 --spare 144 --show 7").stdout
+    expect whole.contains("\n7. KSh 50, 202 min") and not whole.contains("Raise")
+  })
+}
+
 test "the defaults are 4 rides, 45 spare minutes and 5 journeys" with scenarios {
   expect Options { at: none } == Options { at: none, rides: 4, spare: 45, show: 5 }
 
