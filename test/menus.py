@@ -31,7 +31,7 @@ SUMMARY = re.compile(
 )
 LINE = re.compile(r"   (\d\d:\d\d)  (.+?) +(\d+) min(?:  KSh (\d+))?")
 RIDE = re.compile(r"Ride route (\S+) to (.+)")
-FOOTER = re.compile(r"Raise --spare or --show to see ([1-9]\d*) more journeys?\.")
+FOOTER = re.compile(r"Raise (.+) to see ([1-9]\d*) more journeys?\.")
 LABELS = {"fastest": "minutes", "cheapest": "fare", "fewest changes": "changes"}
 
 
@@ -39,6 +39,12 @@ class Totals(NamedTuple):
     minutes: int
     fare: int
     changes: int
+
+
+class Menu(NamedTuple):
+    listed: list[Totals]
+    left_out: int = 0  # How many more journeys it says that there are.
+    to_raise: str = ""  # The options that it says to raise, to see them.
 
 
 def run(*args):
@@ -107,7 +113,7 @@ def check_labels(journeys, listed):
 
 
 def checked_menu(trip, depart, options):
-    """Returns the totals of each listed journey, and how many more the menu says that there are."""
+    """Runs the program, and checks what can be told from this menu alone."""
     flags = [word for name, value in options.items() for word in (f"--{name}", str(value))]
     exit_code, menu = run("plan", *trip, "--at", depart, *flags)
     max_rides = (DEFAULTS | options)["rides"]
@@ -115,13 +121,13 @@ def checked_menu(trip, depart, options):
     assert exit_code == (1 if fastest == math.inf else 0), (trip, depart, options)
     if exit_code == 1:
         assert menu == "", menu
-        return [], 0
+        return Menu([])
 
     heading, *journeys = menu.removesuffix("\n").split("\n\n")
     assert heading == f"{trip[0]} to {trip[1]}, leaving at {depart}", menu
-    left_out = 0
+    left_out, to_raise = 0, ""
     if footer := FOOTER.fullmatch(journeys[-1]):
-        left_out = int(footer[1])
+        left_out, to_raise = int(footer[2]), footer[1]
         journeys.pop()
 
     for journey in journeys:
@@ -133,7 +139,7 @@ def checked_menu(trip, depart, options):
     for one, other in itertools.permutations(listed, 2):
         assert any(a > b for a, b in zip(one, other)), menu
 
-    return listed, left_out
+    return Menu(listed, left_out, to_raise)
 
 
 def merits(unbeaten, spare):
@@ -147,13 +153,25 @@ def merits(unbeaten, spare):
     return ranks
 
 
+def check_advice(trip, depart, limits, to_raise):
+    """An option has to be raised if journeys are still left out when it's the only limit."""
+    needed = [
+        f"--{name}"
+        for name in WHOLE_MENU
+        if checked_menu(trip, depart, limits | WHOLE_MENU | {name: limits[name]}).left_out
+    ]
+    assert to_raise == " and ".join(needed), (trip, depart, limits, to_raise, needed)
+
+
 def check_plan(trip, depart, options):
     """Compares a menu with the one that has no limit on spare time or on its length."""
     limits = DEFAULTS | options
-    listed, left_out = checked_menu(trip, depart, options)
-    unbeaten, still_left_out = checked_menu(trip, depart, options | WHOLE_MENU)
+    listed, left_out, to_raise = checked_menu(trip, depart, options)
+    unbeaten, still_left_out, _ = checked_menu(trip, depart, options | WHOLE_MENU)
     case = (trip, depart, options, listed, unbeaten)
     assert (left_out, still_left_out) == (len(unbeaten) - len(listed), 0), case
+    if left_out:
+        check_advice(trip, depart, limits, to_raise)
 
     ranks = merits(unbeaten, limits["spare"])
     assert all(one in ranks for one in listed), case
