@@ -19,5 +19,6 @@
 - Of journeys that tie on fare, time and changes, only one is listed.
 - Among the journeys within `--spare`, places on the menu go to the fastest, the cheapest, the one with fewest changes, and then the best value, counting a minute as 2 shillings. Of those with fewest changes, the faster gets that place. Of two that are equal value, either may get the last.
 - The menu is printed fastest first. Its labels, such as "cheapest", compare only the listed journeys, and one that would fit them all is left off.
+- If unbeaten journeys are left out, the menu's last line counts them, and names just the options that have to be raised to list them all: `--spare`, `--show` or both.
 - A stop's name is matched whole, in any case. A trip from a stop to itself is one free journey with no legs.
 - Seconds in `--at` are ignored, and a time after midnight is shown without a day.

@@ -23,7 +23,7 @@ You need Go 1.23 or later and a C compiler. `stet build` writes tmp/main, which 
        12:34  Wait for route 118                     13 min
        12:47  Ride route 118 to Westlands            20 min  KSh 40
 
-    Raise --spare or --show to see 1 more journey.
+    Raise --spare to see 1 more journey.
 
 `tmp/main stops` lists the stops. Fares rise from 06:30 to 09:00 and from 16:30 to 19:30, so try `tmp/main plan kawangware eastleigh --at 08:10`, whose cheapest journey waits for the fare to drop.
 
@@ -55,4 +55,4 @@ These proofs start once the command line has been parsed and the network loaded,
 - The Go code, including Nairobi's rush hours and the network that it hands over. The search is compared with a slow model and with the old search on random towns.
 - Parsing the command line, its defaults, the time when there's no `--at`, and that each stop can be found by its name.
 - That the check against the old module lets a right menu through, and that a run ends without a panic.
-- The menu's text. For every pair of Nairobi's stops, at one of nine times of day and with a few choices of options, test/menus.py follows each printed line across the network, and works out its time and fare again. It also checks the totals, the labels, the fastest time, which journeys got a place, and that the menu keeps to `--rides`, `--spare` and `--show`.
+- The menu's text. For every pair of Nairobi's stops, at one of nine times of day and with a few choices of options, test/menus.py follows each printed line across the network, and works out its time and fare again. It also checks the totals, the labels, the fastest time, which journeys got a place, the last line's advice, and that the menu keeps to `--rides`, `--spare` and `--show`.

@@ -41,7 +41,7 @@ claim before report.menu_text(city, request, listed, left_out) {
       searched == city
         and asked == request
         and menu.choose(unbeaten, options.spare, options.show) returned listed
-        and listed.size + left_out == unbeaten.journeys.size
+        and listed.size + left_out.count == unbeaten.journeys.size
     }
   }
 }
@@ -177,7 +177,8 @@ fn plan(planner: OldPlanner, from: Str, to: Str, options: Options) -> Text {
   proof menu_matches_every_rival(city, request, unbeaten.journeys, listed, options)
   audit.confirm(planner, request, listed)
   if listed.is_empty() { fail NoJourney { max_rides: request.max_rides } }
-  report.menu_text(city, request, listed, left_out: unbeaten.journeys.size - listed.size)
+  left_out = menu.left_out(unbeaten, listed, options.spare, options.show)
+  report.menu_text(city, request, listed, left_out)
 }
 
 fn stop_named(city: Network, name: Str) -> StopId {

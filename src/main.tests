@@ -20,7 +20,7 @@ const kibera_menu = """
      12:34  Wait for route 118                     13 min
      12:47  Ride route 118 to Westlands            20 min  KSh 40
 
-  Raise --spare or --show to see 1 more journey.
+  Raise --spare to see 1 more journey.
 
   """
 

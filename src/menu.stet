@@ -9,6 +9,10 @@ const shillings_per_minute = 2
 
 pub type MenuSize = Int where it >= 1
 
+// The unbeaten journeys that aren't on a menu, and what it would take to list them all.
+pub data LeftOut { count: Size, needs_spare: Bool, needs_places: Bool }
+  where (count > 0) == (needs_spare or needs_places)
+
 // Against each of the others, every journey is cheaper, or faster, or has fewer changes.
 pub spec fn none_is_beaten(listed: [Journey]) -> Bool {
   every i, one in listed {
@@ -86,6 +90,18 @@ pub fn choose(unbeaten: Front, spare: Minutes, size: MenuSize) -> List<Journey> 
   }
 
   placed.sorted_by(one => (one.minutes, one.fare))
+}
+
+// `listed` is the menu that was chosen with these limits, and can't be empty.
+pub fn left_out(unbeaten: Front, listed: [Journey], spare: Minutes, size: MenuSize) -> LeftOut {
+  claim listed.size + result.count == unbeaten.journeys.size
+
+  fastest = listed[0]
+  LeftOut {
+    count: unbeaten.journeys.size - listed.size,
+    needs_spare: unbeaten.journeys.any(one => one.minutes - fastest.minutes > spare),
+    needs_places: unbeaten.journeys.size > size,
+  }
 }
 
 // Puts the fastest first, then the cheapest, then the one with fewest changes, and then the rest by

@@ -1,22 +1,27 @@
 // Writes a menu for a traveler to read.
 import ./journey { Journey, Request }
+import ./menu { LeftOut }
 import ./network { Minutes, Network, minutes_per_day }
 
 const action_width = 38
 
-// `left_out` is the number of unbeaten journeys that aren't on the menu.
-pub fn menu_text(city: Network, request: Request, listed: [Journey], left_out: Size) -> Text {
+pub fn menu_text(city: Network, request: Request, listed: [Journey], left_out: LeftOut) -> Text {
   var text = "{trip_name(city, request)}, leaving at {clock_time(request.depart)}"
   for at, one in listed {
     text.add("\n\n{at + 1}. {summary(request, one, listed)}{timeline(city, request, one)}")
   }
 
-  if left_out > 0 {
-    count = left_out.with_noun("more journey", "more journeys")
-    text.add("\n\nRaise --spare or --show to see {count}.")
-  }
+  if left_out.count > 0 { text.add("\n\n{advice(left_out)}") }
 
   text
+}
+
+fn advice(left_out: LeftOut) -> Text {
+  var options = List<Text>()
+  if left_out.needs_spare { options.push("--spare") }
+  if left_out.needs_places { options.push("--show") }
+  more = left_out.count.with_noun("more journey", "more journeys")
+  "Raise {options.join(" and ")} to see {more}."
 }
 
 pub fn trip_name(city: Network, request: Request) -> Text {

@@ -9,8 +9,9 @@ test "a menu shows each wait, ride and walk, and what each journey is best at" {
     .then(Leg { route: "second", to: office, wait: 3, moving: 10, fare: 30 })
   patient = Journey.starting_at(home)
     .then(Leg { route: "slow", to: office, pause: 5, wait: 5, moving: 50, fare: 40 })
+  left_out = LeftOut { count: 2, needs_spare: true, needs_places: true }
 
-  expect menu_text(village().network(), request, [quick, patient], left_out: 2) == """
+  expect menu_text(village().network(), request, [quick, patient], left_out) == """
     Home to Office, leaving at 08:50
 
     1. KSh 90, 29 min, 1 change, arriving at 09:19 (fastest)
@@ -24,7 +25,7 @@ test "a menu shows each wait, ride and walk, and what each journey is best at" {
        08:50  Wait for the fare to drop              10 min
        09:00  Ride route slow to Office              50 min  KSh 40
 
-    Raise --spare or --show to see 2 more journeys.
+    Raise --spare and --show to see 2 more journeys.
     """
 }
 
