@@ -59,6 +59,11 @@ test "the defaults are 4 rides, 45 spare minutes and 5 journeys" with scenarios 
     for option in ["--rides 3", "--spare 44", "--spare 46", "--show 4", "--show 6"] {
       expect usual != run_command("{trip} {option}")
     }
+
+    // Few trips gain from a fifth ride, but this one does.
+    long_trip = "plan uthiru rongai --at 07:09"
+    expect not run_command(long_trip).stdout.contains("4 changes")
+    expect run_command("{long_trip} --rides 5").stdout.contains("2. KSh 230, 133 min, 4 changes")
   })
 }
 
