@@ -126,8 +126,8 @@ fn by_merit(journeys: [Journey], fastest: Journey) -> List<Journey> {
       or every j in i..result.size { whole_cost(one) <= whole_cost(result[j]) }
   }
 
-  cheapest = journeys.min_by(one => (one.fare, one.minutes)) else return []
-  simplest = journeys.min_by(one => (one.changes(), one.minutes)) else return []
+  cheapest = journeys.min_by(one => (one.fare, one.minutes)) else panic("no journeys to rank")
+  simplest = journeys.min_by(one => (one.changes(), one.minutes)) else panic("no journeys to rank")
   ranked = journeys.sorted_by(one => {
     (
       one != fastest,
