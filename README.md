@@ -43,11 +43,12 @@ It exits with 1 if there's no journey, 2 for an unknown stop or a wrong option, 
 - No listed journey is beaten on fare, time and changes together, by another on the menu or by any other way to make the trip.
 - However you could make the trip, with any detours and pauses, the search finds a journey that's no dearer, no slower and has no more changes.
 - The menu is in order of time, and starts with a fastest possible journey. It lists at most `--show`, and none takes more than `--spare` longer than the first.
-- Of all the ways to make the trip within `--spare`, the menu has a cheapest if `--show` is at least 2, and one with fewest changes if it's at least 3. Its other places go to the best value among the unbeaten journeys within `--spare`, and it only leaves one of those out when it's full.
-- It only says that there's no journey if there's none.
+- Of all the ways to make the trip within `--spare`, the menu has a cheapest if `--show` is at least 2, and one with fewest changes if it's at least 3.
+- An unbeaten journey within `--spare` is only left out when the menu is full. It never loses its place to one that's worse value, counting a minute as 2 shillings, unless that one is the fastest, the cheapest, or the fastest of those with fewest changes.
+- It only says that there's no journey if there's none within `--rides`.
 - Apart from help and the list of stops, nothing but such a menu goes to standard output.
 
-These proofs start once the command line has been parsed and the network loaded, and stop at the journeys that are handed to src/report.stet to be put into words. They don't say that a run ends, or that it doesn't panic or refuse a trip with exit code 2 or 3.
+These proofs start once the command line has been parsed and the network loaded, and stop at the journeys that are handed to src/report.stet to be put into words. They don't say that a menu gets printed, since they allow a run to hang, panic, or refuse a trip with exit code 2 or 3.
 
 **Checked on every run,** since nothing can be proved about Go code: the old module gives each listed leg and total the same fare and time, and its own fastest trip takes exactly as long as the menu's. The check itself is proved: no menu is printed unless the old module gave those answers for that trip, and "no journey" isn't unless the old search found none. The network is also checked as it's loaded, for a free ride, a rush fare below the usual one, or a stop that doesn't exist.
 
