@@ -19,18 +19,20 @@ pub type Journey {
   pub readonly fare: Shillings,
   pub readonly minutes: Minutes,
   pub readonly rides: Size,
+  pub readonly walking: Minutes,
 }
   // **Each total equals the sum of its legs.**
   claim @fare == @legs.sum(leg => leg.fare)
   claim @minutes == @legs.sum(leg => leg.pause + leg.wait + leg.moving)
   claim @rides == @legs.count(leg => leg.route is not none)
+  claim @walking == @legs.sum(leg => if leg.route is none { leg.moving } else { 0 })
 
   // No ride is free. So a ride can't beat a walk, and comparing rides is as good as comparing
   // changes.
   claim (@rides == 0) == (@fare == 0)
 
 pub fn Journey.starting_at(stop: StopId) -> Journey {
-  Journey { legs: [], stop, fare: 0, minutes: 0, rides: 0 }
+  Journey { legs: [], stop, fare: 0, minutes: 0, rides: 0, walking: 0 }
 }
 
 pub fn Journey.then(self, leg: Leg) -> Journey {
@@ -40,6 +42,7 @@ pub fn Journey.then(self, leg: Leg) -> Journey {
     fare: @fare + leg.fare,
     minutes: @minutes + leg.pause + leg.wait + leg.moving,
     rides: if leg.route is none { @rides } else { @rides + 1 },
+    walking: if leg.route is none { @walking + leg.moving } else { @walking },
   }
 }
 
@@ -52,4 +55,9 @@ pub fn Journey.changes(self) -> Size {
 
 pub fn Journey.is_as_good_as(self, other: Journey) -> Bool {
   @fare <= other.fare and @minutes <= other.minutes and @rides <= other.rides
+}
+
+// Whatever the limit on walking, the other journey isn't needed beside this one.
+pub fn Journey.can_replace(self, other: Journey) -> Bool {
+  @is_as_good_as(other) and @walking <= other.walking
 }

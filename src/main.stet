@@ -4,6 +4,7 @@ import cli
 import io
 import time
 import ./audit { Disagreement }
+import ./choices { Choices }
 import ./journey { Journey, Leg, Request }
 import ./menu { MenuSize }
 import ./network { MinuteOfDay, Minutes, Network, StopId }
@@ -37,11 +38,14 @@ claim before report.menu_text(city, request, _, _) { was_requested(city, request
 // It's the one that was chosen from that trip's search, and says how many it leaves out.
 claim before report.menu_text(city, request, listed, left_out) {
   any cli.read<Command> returned :plan(_, _, options) {
-    any search.unbeaten_journeys(searched, asked) returned unbeaten {
+    any search.unbeaten_journeys(searched, asked) returned found {
       searched == city
         and asked == request
-        and menu.choose(unbeaten, options.spare, options.show) returned listed
-        and listed.size + left_out.count == unbeaten.journeys.size
+        and any Choices.of(offered) returned unbeaten {
+          offered == found
+            and menu.choose(unbeaten, options.spare, options.show) returned listed
+            and listed.size + left_out.count == unbeaten.journeys.size
+        }
     }
   }
 }
@@ -172,7 +176,8 @@ fn plan(planner: OldPlanner, from: Str, to: Str, options: Options) -> Text {
     max_rides: options.rides,
   }
 
-  unbeaten = search.unbeaten_journeys(city, request)
+  found = search.unbeaten_journeys(city, request)
+  unbeaten = Choices.of(found)
   listed = menu.choose(unbeaten, options.spare, options.show)
   proof menu_matches_every_rival(city, request, unbeaten.journeys, listed, options)
   audit.confirm(planner, request, listed)

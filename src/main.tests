@@ -7,14 +7,14 @@ fn with_tool(scene: fn()) { scenarios.run(main, autostart: false, scene) }
 const kibera_menu = """
   Kibera to Westlands, leaving at 12:00
 
-  1. KSh 70, 58 min, 1 change, arriving at 12:58 (fastest)
+  1. KSh 70, 58 min, 1 change, 10 min on foot, arriving at 12:58 (fastest)
      12:00  Wait for route 8                        5 min
      12:05  Ride route 8 to Prestige               10 min  KSh 30
      12:15  Walk to Yaya                           10 min
      12:25  Wait for route 118                     13 min
      12:38  Ride route 118 to Westlands            20 min  KSh 40
 
-  2. KSh 40, 67 min, no changes, arriving at 13:07 (cheapest, fewest changes)
+  2. KSh 40, 67 min, no changes, 34 min on foot, arriving at 13:07 (cheapest, fewest changes)
      12:00  Walk to Prestige                       24 min
      12:24  Walk to Yaya                           10 min
      12:34  Wait for route 118                     13 min
@@ -105,7 +105,7 @@ test "a stop's name is matched whole, and a trip to the same stop is free" with 
 
     expect run_command("plan 'bus station' 'BUS STATION' --at 23:59") == CommandResult {
       stdout: "Bus Station to Bus Station, leaving at 23:59\n\n"
-        + "1. KSh 0, 0 min, no changes, arriving at 23:59\n",
+        + "1. KSh 0, 0 min, no changes, no walking, arriving at 23:59\n",
     }
   })
 }

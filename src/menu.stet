@@ -1,5 +1,5 @@
-// Cuts a front down to a short menu.
-import ./front { Front }
+// Cuts the choices down to a short menu.
+import ./choices { Choices }
 import ./journey { Journey }
 import ./network { Minutes }
 import ./travel { Progress }
@@ -52,7 +52,7 @@ spec fn is_best_at_something(one: Journey, rivals: [Journey]) -> Bool {
 spec fn whole_cost(one: Journey) -> Int { one.fare + 2 * one.minutes }
 
 // Returns up to `size` journeys, fastest first, that take at most `spare` longer than the fastest.
-pub fn choose(unbeaten: Front, spare: Minutes, size: MenuSize) -> List<Journey> {
+pub fn choose(unbeaten: Choices, spare: Minutes, size: MenuSize) -> List<Journey> {
   spec rivals = unbeaten.journeys.filter(one => is_in_time(one, unbeaten.journeys, spare))
 
   claim result.size <= size, none_is_beaten(result)
@@ -93,7 +93,7 @@ pub fn choose(unbeaten: Front, spare: Minutes, size: MenuSize) -> List<Journey> 
 }
 
 // `listed` is the menu that was chosen with these limits, and can't be empty.
-pub fn left_out(unbeaten: Front, listed: [Journey], spare: Minutes, size: MenuSize) -> LeftOut {
+pub fn left_out(unbeaten: Choices, listed: [Journey], spare: Minutes, size: MenuSize) -> LeftOut {
   claim listed.size + result.count == unbeaten.journeys.size
 
   fastest = listed[0]

@@ -1,4 +1,4 @@
-import ./samples { Totals, front_of, totals }
+import ./samples { Totals, choices_of, totals }
 
 const fastest = (30, 200, 3)
 const poor_value = (35, 195, 3)
@@ -7,7 +7,7 @@ const simplest = (70, 150, 1)
 const cheapest = (90, 90, 2)
 
 fn chosen(spare: Minutes, size: MenuSize) -> List<Totals> {
-  totals(choose(front_of([simplest, poor_value, cheapest, fastest, good_value]), spare, size))
+  totals(choose(choices_of([simplest, poor_value, cheapest, fastest, good_value]), spare, size))
 }
 
 test "places go to the fastest, the cheapest, the simplest and then the best value" {
@@ -25,7 +25,7 @@ test "a journey is left out if there isn't time for it" {
 }
 
 test "of two that are fastest, the cheaper comes first" {
-  expect totals(choose(front_of([(30, 90, 1), (30, 80, 2)]), 0, 1)) == [(30, 80, 2)]
+  expect totals(choose(choices_of([(30, 90, 1), (30, 80, 2)]), 0, 1)) == [(30, 80, 2)]
 }
 
-expect choose(Front.new(), 60, 5) == []
+expect choose(choices_of([]), 60, 5) == []

@@ -3,30 +3,36 @@
 import ./journey { Request }
 import ./network { StopId }
 import ./old_planner { Town }
-import ./samples { Totals }
+import ./samples { Totals, TotalsWithWalk }
 
-// Returns the totals of the unbeaten journeys that take at most `horizon` minutes, in order.
-pub fn unbeaten_totals(town: Town, request: Request, horizon: Int) -> List<Totals> {
-  var lowest_fares = Map<(Int, Int, Int), Int>()  // By stop, minutes and rides.
-  var pending = Deque<(StopId, Totals)>()
-  pending.push_back((request.from, (0, 0, 0)))
-  while pending.pop_front() is some((stop, (minutes, fare, rides))) {
+// Returns the ways to make the trip in at most `horizon` minutes. It only leaves one out for
+// another with the same minutes and rides, that's no dearer and walks no more.
+pub fn arrivals(town: Town, request: Request, horizon: Int) -> List<TotalsWithWalk> {
+  var reached = Map<(Int, Int, Int), List<(Int, Int)>>()  // By stop, minutes and rides.
+  var pending = Deque<(StopId, TotalsWithWalk)>(), arrived = List<TotalsWithWalk>()
+  pending.push_back((request.from, ((0, 0, 0), 0)))
+  while pending.pop_front() is some((stop, ((minutes, fare, rides), walked))) {
     if minutes > horizon or rides > request.max_rides { continue }
-    if lowest_fares.get((stop, minutes, rides)) is some(known) and known <= fare { continue }
-    lowest_fares[(stop, minutes, rides)] = fare
+    edit known = reached.get_or_insert((stop, minutes, rides), [])
+    if known.any(((paid, on_foot)) => paid <= fare and on_foot <= walked) { continue }
+    known.push((fare, walked))
+    if stop == request.to { arrived.push(((minutes, fare, rides), walked)) }
 
-    pending.push_back((stop, (minutes + 1, fare, rides)))
+    pending.push_back((stop, ((minutes + 1, fare, rides), walked)))
     for (to, added) in steps_from(town, stop, request.depart + minutes) {
-      pending.push_back((to, (minutes + added.0, fare + added.1, rides + added.2)))
+      on_foot = if added.2 == 0 { walked + added.0 } else { walked }
+      pending.push_back((to, ((minutes + added.0, fare + added.1, rides + added.2), on_foot)))
     }
   }
 
-  var arrivals = List<Totals>()
-  for (stop, minutes, rides), fare in lowest_fares {
-    if stop == request.to { arrivals.push((minutes, fare, rides)) }
-  }
+  arrived
+}
 
-  arrivals.filter(one => not arrivals.any(other => beats(other, one))).sorted()
+// Returns the unbeaten ways in order. Of those that tie, it has the one that walks least.
+pub fn unbeaten(ways: [TotalsWithWalk]) -> List<TotalsWithWalk> {
+  var best = ways.filter(one => not ways.any(other => beats(other.0, one.0))).sorted()
+  best.dedup_by(one => one.0)
+  best
 }
 
 // Returns where each step leads, and what it adds to the totals.

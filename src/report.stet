@@ -35,8 +35,9 @@ fn summary(request: Request, one: Journey, listed: [Journey]) -> Text {
     one.changes().with_noun("change", "changes")
   }
 
+  walking = if one.walking == 0 { "no walking" } else { "{one.walking} min on foot" }
   arrival = clock_time(request.depart + one.minutes)
-  totals = "KSh {one.fare}, {one.minutes} min, {changes}, arriving at {arrival}"
+  totals = "KSh {one.fare}, {one.minutes} min, {changes}, {walking}, arriving at {arrival}"
 
   var merits = List<Text>()
   if stands_out(one, listed, each => each.minutes) { merits.push("fastest") }

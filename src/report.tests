@@ -14,14 +14,14 @@ test "a menu shows each wait, ride and walk, and what each journey is best at" {
   expect menu_text(village().network(), request, [quick, patient], left_out) == """
     Home to Office, leaving at 08:50
 
-    1. KSh 90, 29 min, 1 change, arriving at 09:19 (fastest)
+    1. KSh 90, 29 min, 1 change, 4 min on foot, arriving at 09:19 (fastest)
        08:50  Wait for route first                    2 min
        08:52  Ride route first to Market             10 min  KSh 60
        09:02  Walk to School                          4 min
        09:06  Wait for route second                   3 min
        09:09  Ride route second to Office            10 min  KSh 30
 
-    2. KSh 40, 60 min, no changes, arriving at 09:50 (cheapest, fewest changes)
+    2. KSh 40, 60 min, no changes, no walking, arriving at 09:50 (cheapest, fewest changes)
        08:50  Wait for the fare to drop              10 min
        09:00  Ride route slow to Office              50 min  KSh 40
 

@@ -1,22 +1,31 @@
 // Journeys for tests that only care about totals.
+import ./choices { Choices }
 import ./front { Front }
 import ./journey { Journey, Leg }
 
 // A journey's minutes, fare and rides.
 pub type Totals = (Int, Int, Int)
 
+// Those totals, and its minutes on foot.
+pub type TotalsWithWalk = (Totals, Int)
+
 pub fn totals(journeys: [Journey]) -> List<Totals> {
   journeys.map(one => (Int(one.minutes), Int(one.fare), Int(one.rides)))
 }
 
-// Offers a journey with each of these totals to an empty front.
-pub fn front_of(offers: [Totals]) -> Front {
+pub fn totals_with_walks(journeys: [Journey]) -> List<TotalsWithWalk> {
+  journeys.map(one => ((Int(one.minutes), Int(one.fare), Int(one.rides)), Int(one.walking)))
+}
+
+// Offers a journey with each of these totals to an empty front. Each needs a ride.
+pub fn front_with_walks(offers: [TotalsWithWalk]) -> Front {
   var kept = Front.new()
-  for (minutes, fare, rides) in offers {
-    var offered = Journey.starting_at(0).then(Leg { to: 1, moving: minutes })
-    for ride in 0..rides {
-      share = if ride == 0 { fare - rides + 1 } else { 1 }
-      offered = offered.then(Leg { route: "1", to: 1, moving: 0, fare: share })
+  for ((minutes, fare, rides), walking) in offers {
+    var offered = Journey.starting_at(0)
+      .then(Leg { to: 1, moving: walking })
+      .then(Leg { route: "1", to: 1, moving: minutes - walking, fare: fare - rides + 1 })
+    for _ in 1..rides {
+      offered = offered.then(Leg { route: "1", to: 1, moving: 0, fare: 1 })
     }
 
     _ = kept.offer(offered)
@@ -24,3 +33,7 @@ pub fn front_of(offers: [Totals]) -> Front {
 
   kept
 }
+
+pub fn front_of(offers: [Totals]) -> Front { front_with_walks(offers.map(one => (one, 0))) }
+
+pub fn choices_of(offers: [Totals]) -> Choices { Choices.of(front_of(offers)) }

@@ -1,12 +1,12 @@
-// Finds every journey that's worth taking. Each round adds one ride, and each stop keeps a front
-// of journeys where the old search kept only the fastest.
+// Finds every journey that's worth taking under some limit on walking. Each round adds one ride,
+// and each stop keeps a front of journeys where the old search kept only the fastest.
 part proofs/search
 
 import ./front { Front }
 import ./journey { Journey, Leg, Request }
 import ./network { Minutes, Network, Ride, Walk }
 import ./travel {
-  Progress, after_leg, after_legs, answers, can_take, can_travel, is_no_worse, is_rush_hour,
+  Progress, after_leg, after_legs, answers, can_replace, can_take, can_travel, is_rush_hour,
   progress_of, takes_ride, takes_walk,
 }
 
@@ -20,7 +20,7 @@ pub fn unbeaten_journeys(city: Network, request: Request) -> Front {
   // **No bargain is missed,** whatever detours and pauses it takes.
   claim every legs: List<Leg> {
     if answers(city, request, legs) {
-      any found in result.journeys { is_no_worse(progress_of(found), after_legs(request, legs)) }
+      any found in result.journeys { can_replace(progress_of(found), after_legs(request, legs)) }
     }
   }
 

@@ -1,8 +1,9 @@
 import random
 import ./audit
+import ./choices { Choices }
 import ./model
 import ./old_planner { OldPlanner }
-import ./samples { Totals, totals }
+import ./samples { Totals, totals, totals_with_walks }
 import ./towns { home, island, market, office, random_town, school, village }
 
 const commute = Request { from: home, to: office, depart: 12 * 60, max_rides: 3 }
@@ -10,7 +11,7 @@ const commute = Request { from: home, to: office, depart: 12 * 60, max_rides: 3 
 // Searches the village, and has the old module confirm what's found.
 fn found(request: Request) -> List<Totals> {
   planner = village()
-  unbeaten = unbeaten_journeys(planner.network(), request)
+  unbeaten = Choices.of(unbeaten_journeys(planner.network(), request))
   audit.confirm(planner, request, unbeaten.journeys)
   totals(unbeaten.journeys).sorted()
 }
@@ -57,7 +58,8 @@ fn check_random_trip(edit rng: random.Rng) {
   request = Request { from: 0, to: 1, depart, max_rides: rng.below(5) }
 
   planner = OldPlanner.for_town(town)
-  unbeaten = unbeaten_journeys(planner.network(), request)
-  expect totals(unbeaten.journeys).sorted() == model.unbeaten_totals(town, request, horizon: 80)
+  unbeaten = Choices.of(unbeaten_journeys(planner.network(), request))
+  ways = model.arrivals(town, request, horizon: 80)
+  expect totals_with_walks(unbeaten.journeys).sorted() == model.unbeaten(ways)
   expect audit.confirm(planner, request, unbeaten.journeys) succeeds
 }

@@ -4,10 +4,16 @@ import ./journey { Journey, Leg, Request }
 import ./network { Network, Ride, Walk }
 
 // Where a traveler has got to, and what that has cost.
-pub spec data Progress { stop: Int, fare: Int, minutes: Int, rides: Int }
+pub spec data Progress { stop: Int, fare: Int, minutes: Int, rides: Int, walking: Int }
 
 pub spec fn progress_of(one: Journey) -> Progress {
-  Progress { stop: one.stop, fare: one.fare, minutes: one.minutes, rides: one.rides }
+  Progress {
+    stop: one.stop,
+    fare: one.fare,
+    minutes: one.minutes,
+    rides: one.rides,
+    walking: one.walking,
+  }
 }
 
 pub spec fn is_no_worse(one: Progress, other: Progress) -> Bool {
@@ -17,17 +23,23 @@ pub spec fn is_no_worse(one: Progress, other: Progress) -> Bool {
     and one.rides <= other.rides
 }
 
+pub spec fn can_replace(one: Progress, other: Progress) -> Bool {
+  is_no_worse(one, other) and one.walking <= other.walking
+}
+
 pub spec fn after_leg(here: Progress, leg: Leg) -> Progress {
   Progress {
     stop: leg.to,
     fare: here.fare + leg.fare,
     minutes: here.minutes + leg.pause + leg.wait + leg.moving,
     rides: if leg.route is none { here.rides } else { here.rides + 1 },
+    walking: if leg.route is none { here.walking + leg.moving } else { here.walking },
   }
 }
 
 pub spec fn after_legs(request: Request, legs: [Leg]) -> Progress {
-  last = legs.last() else return Progress { stop: request.from, fare: 0, minutes: 0, rides: 0 }
+  start = Progress { stop: request.from, fare: 0, minutes: 0, rides: 0, walking: 0 }
+  last = legs.last() else return start
   after_leg(after_legs(request, legs[..legs.size - 1]), last)
 }
 
@@ -74,12 +86,12 @@ pub spec fn is_in_time(city: Network, request: Request, minutes: Int, spare: Int
   }
 }
 
-// Any way to make the trip that's no worse than this journey only ties with it.
+// Any way to make the trip that's no worse than this journey only ties with it, and walks no less.
 pub spec fn is_unbeatable(city: Network, request: Request, one: Journey) -> Bool {
   every legs: List<Leg> {
     rival = after_legs(request, legs)
     if answers(city, request, legs) and is_no_worse(rival, progress_of(one)) {
-      rival == progress_of(one)
+      can_replace(progress_of(one), rival)
     }
   }
 }

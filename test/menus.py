@@ -27,7 +27,8 @@ TIGHT_LIMITS = [
 ]
 
 SUMMARY = re.compile(
-    r"(\d+)\. KSh (\d+), (\d+) min, (no|\d+) changes?, arriving at (\d\d:\d\d)(?: \((.+)\))?"
+    r"(\d+)\. KSh (\d+), (\d+) min, (no|\d+) changes?, (?:no walking|([1-9]\d*) min on foot), "
+    r"arriving at (\d\d:\d\d)(?: \((.+)\))?"
 )
 LINE = re.compile(r"   (\d\d:\d\d)  (.+?) +(\d+) min(?:  KSh (\d+))?")
 RIDE = re.compile(r"Ride route (\S+) to (.+)")
@@ -39,6 +40,7 @@ class Totals(NamedTuple):
     minutes: int
     fare: int
     changes: int
+    walking: int
 
 
 class Menu(NamedTuple):
@@ -84,17 +86,19 @@ def check_legs(journey, trip):
 
 def checked_totals(journey, depart, max_rides):
     summary, *lines = journey.splitlines()
-    fares, minutes = [], 0
+    fares, minutes, walked = [], 0, 0
     for line in lines:
-        start, _, length, fare = LINE.fullmatch(line).groups()
+        start, action, length, fare = LINE.fullmatch(line).groups()
         assert minutes_between(depart, start) == minutes, journey
         minutes += int(length)
         if fare:
             fares.append(int(fare))
+        if action.startswith("Walk to "):
+            walked += int(length)
 
-    _, fare, length, changes, arrival, _ = SUMMARY.fullmatch(summary).groups()
-    totals = Totals(int(length), int(fare), 0 if changes == "no" else int(changes))
-    assert totals == (minutes, sum(fares), len(fares[1:])), journey
+    _, fare, length, changes, walking, arrival, _ = SUMMARY.fullmatch(summary).groups(0)
+    totals = Totals(int(length), int(fare), 0 if changes == "no" else int(changes), int(walking))
+    assert totals == (minutes, sum(fares), len(fares[1:]), walked), journey
     assert minutes_between(depart, arrival) == minutes, journey
     assert len(fares) <= max_rides, journey
     return totals
@@ -137,7 +141,7 @@ def checked_menu(trip, depart, options):
     check_labels(journeys, listed)
     assert listed == sorted(listed) and listed[0].minutes == fastest, menu
     for one, other in itertools.permutations(listed, 2):
-        assert any(a > b for a, b in zip(one, other)), menu
+        assert one.minutes > other.minutes or one.fare > other.fare or one.changes > other.changes, menu
 
     return Menu(listed, left_out, to_raise)
 

@@ -24,14 +24,14 @@ proof fn one_more_leg(city: Network, request: Request, legs: [Leg], leg: Leg) {
     == (can_travel(city, request, legs) and can_take(city, request, after_legs(request, legs), leg))
 }
 
-// Some journey that's been kept is no worse than the goal.
+// Some journey that's been kept can replace the goal.
 spec fn covers(fronts: [Front], goal: Progress) -> Bool {
   0 <= goal.stop < fronts.size
-    and any one in fronts[goal.stop].journeys { is_no_worse(progress_of(one), goal) }
+    and any one in fronts[goal.stop].journeys { can_replace(progress_of(one), goal) }
 }
 
 spec fn will_cover(fronts: [Front], pending: [Journey], goal: Progress) -> Bool {
-  covers(fronts, goal) or any one in pending { is_no_worse(progress_of(one), goal) }
+  covers(fronts, goal) or any one in pending { can_replace(progress_of(one), goal) }
 }
 
 // The fronts cover all that they did, and any journey that's new has this many rides.
@@ -46,7 +46,12 @@ spec fn has_grown(earlier: [Front], fronts: [Front], rides: Int) -> Bool {
 }
 
 spec fn after_walk(one: Journey, walk: Walk) -> Progress {
-  Progress { ..progress_of(one), stop: walk.to, minutes: one.minutes + walk.minutes }
+  Progress {
+    ..progress_of(one),
+    stop: walk.to,
+    minutes: one.minutes + walk.minutes,
+    walking: one.walking + walk.minutes,
+  }
 }
 
 // One more walk would find nothing better than what's kept or pending.
@@ -68,7 +73,7 @@ spec fn covers_ride(
 ) -> Bool {
   every here: Progress {
     every leg: Leg {
-      if is_no_worse(progress_of(one), here)
+      if can_replace(progress_of(one), here)
           and takes_ride(city, request.depart + here.minutes, leg, ride) {
         covers(fronts, after_leg(here, leg))
       }

@@ -1,0 +1,27 @@
+// Narrows what the search found to the journeys that compete for a menu.
+import ./front { Front }
+import ./journey { Journey }
+
+// Here, less walking doesn't save a journey that's beaten on fare, time and changes.
+pub type Choices { pub readonly journeys: List<Journey> }
+  claim every i, one in @journeys {
+    every j, other in @journeys { i == j or not one.is_as_good_as(other) }
+  }
+
+// Of journeys that tie on fare, time and changes, a front only has one that walks least.
+pub fn Choices.of(found: Front) -> Choices {
+  claim every kept in result.journeys { found.journeys.has(kept) }
+  claim every one in found.journeys {
+    any kept in result.journeys { kept.is_as_good_as(one) }
+  }
+
+  var choices = Choices { journeys: [] }
+  for one in found.journeys { choices.offer(one) }
+  choices
+}
+
+fn Choices.offer(edit self, offered: Journey) {
+  if @journeys.any(kept => kept.is_as_good_as(offered)) { return }
+  @journeys.retain(kept => not offered.is_as_good_as(kept))
+  @journeys.push(offered)
+}
