@@ -31,24 +31,22 @@ pub spec fn old_fastest_took(request: Request, minutes: Int) -> Bool {
   }
 }
 
-// The fastest of the journeys takes exactly as long as the old search's, or neither has any.
-pub spec fn has_old_fastest(request: Request, journeys: [Journey]) -> Bool {
-  if journeys.is_empty() {
-    OldPlanners.fastest(_, request) returned none
+// The old search's trip takes exactly this long, or it found none.
+pub spec fn is_old_fastest(request: Request, fastest: Minutes?) -> Bool {
+  if fastest is some(minutes) {
+    old_fastest_took(request, minutes)
   } else {
-    any one in journeys {
-      old_fastest_took(request, one.minutes)
-        and every other in journeys { one.minutes <= other.minutes }
-    }
+    OldPlanners.fastest(_, request) returned none
   }
 }
 
-pub fn confirm(planner: OldPlanner, request: Request, journeys: [Journey]) {
+// The old search has no limit on walking, so `fastest` is the new search's best time without one.
+pub fn confirm(planner: OldPlanner, request: Request, journeys: [Journey], fastest: Minutes?) {
   claim if succeeds {
     every one in journeys { was_priced_alike(request, one) }
   }
 
-  claim if succeeds { has_old_fastest(request, journeys) }
+  claim if succeeds { is_old_fastest(request, fastest) }
 
   for listed in journeys {
     steps = listed.legs.map(leg => Step { route: leg.route, to: leg.to, pause: leg.pause })
@@ -56,7 +54,6 @@ pub fn confirm(planner: OldPlanner, request: Request, journeys: [Journey]) {
     if quote(planner, request, steps) != ours { fail Disagreement.other_quote }
   }
 
-  fastest = journeys.map(listed => listed.minutes).min()
   if fastest != old_fastest_minutes(planner, request) { fail Disagreement.other_fastest }
 }
 

@@ -1,4 +1,5 @@
 import ./journey { Journey }
+import ./network { Minutes }
 
 // The journeys to one stop that are worth keeping, which is known as a Pareto front. One that's
 // otherwise beaten stays if it walks less, since a limit on walking may rule out those that beat
@@ -9,6 +10,8 @@ pub type Front { pub readonly journeys: List<Journey> }
   }
 
 pub fn Front.new() -> Front { Front { journeys: [] } }
+
+pub fn Front.fewest_minutes(self) -> Minutes? { @journeys.map(one => one.minutes).min() }
 
 // Keeps a journey unless another can replace it, and returns whether it did.
 pub fn Front.offer(edit self, offered: Journey) -> Bool {

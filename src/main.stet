@@ -12,37 +12,41 @@ import ./old_planner { OldPlanner, OldPlanners }
 import ./report
 import ./search
 import ./travel
+import ./walk_limit
 
-// On any menu that the program writes, no journey is beaten, and each can really be made.
-claim before report.menu_text(city, request, listed, _) {
-  menu.none_is_beaten(listed) and every one in listed { travel.answers(city, request, one.legs) }
+// On any menu that the program writes, no journey is beaten, and each can really be made
+// within the limits on rides and walking.
+claim before report.menu_text(city, request, max_walking, listed, _) {
+  menu.none_is_beaten(listed)
+    and every one in listed { travel.is_allowed(city, request, max_walking, one.legs) }
 }
 
-// No way to make the trip is faster than all that are listed.
-claim before report.menu_text(city, request, listed, _) {
+// No allowed way to make the trip is faster than all that are listed.
+claim before report.menu_text(city, request, max_walking, listed, _) {
   every legs: List<Leg> {
-    if travel.answers(city, request, legs) {
+    if travel.is_allowed(city, request, max_walking, legs) {
       any one in listed { one.minutes <= travel.after_legs(request, legs).minutes }
     }
   }
 }
 
-// Nor is a listed journey beaten by any other way to make the trip.
-claim before report.menu_text(city, request, listed, _) {
-  every one in listed { travel.is_unbeatable(city, request, one) }
+// Nor is a listed journey beaten by any other allowed way to make the trip.
+claim before report.menu_text(city, request, max_walking, listed, _) {
+  every one in listed { travel.is_unbeatable(city, request, max_walking, one) }
 }
 
 // The menu is for the trip that was asked for.
-claim before report.menu_text(city, request, _, _) { was_requested(city, request) }
+claim before report.menu_text(city, request, _, _, _) { was_requested(city, request) }
 
 // It's the one that was chosen from that trip's search, and says how many it leaves out.
-claim before report.menu_text(city, request, listed, left_out) {
+claim before report.menu_text(city, request, max_walking, listed, left_out) {
   any cli.read<Command> returned :plan(_, _, options) {
     any search.unbeaten_journeys(searched, asked) returned found {
       searched == city
         and asked == request
-        and any Choices.of(offered) returned unbeaten {
+        and any Choices.within(offered, limit) returned unbeaten {
           offered == found
+            and limit == max_walking
             and menu.choose(unbeaten, options.spare, options.show) returned listed
             and listed.size + left_out.count == unbeaten.journeys.size
         }
@@ -51,30 +55,36 @@ claim before report.menu_text(city, request, listed, left_out) {
 }
 
 // It keeps to --show and --spare.
-claim before report.menu_text(city, request, listed, _) {
+claim before report.menu_text(city, request, max_walking, listed, _) {
   any cli.read<Command> returned :plan(_, _, options) {
-    listed.size <= options.show
-      and every one in listed { travel.is_in_time(city, request, one.minutes, options.spare) }
+    listed.size <= options.show and every one in listed {
+      travel.is_in_time(city, request, max_walking, one.minutes, options.spare)
+    }
   }
 }
 
-// It does as well as any way to make the trip within --spare, as far as --show has room.
-claim before report.menu_text(city, request, listed, _) {
+// It does as well as any allowed way to make the trip within --spare, as far as --show has room.
+claim before report.menu_text(city, request, max_walking, listed, _) {
   any cli.read<Command> returned :plan(_, _, options) {
-    matches_every_rival(city, request, listed, options)
+    matches_every_rival(city, request, max_walking, listed, options)
   }
 }
 
 // The old module has confirmed it.
-claim before report.menu_text(_, request, listed, _) {
-  audit.confirm(_, request, listed) returned _
+claim before report.menu_text(_, request, _, listed, _) {
+  audit.confirm(_, request, listed, _) returned _
 }
 
-// **The fastest journey takes exactly as long as the old one,** and the old module has priced and
-// timed each journey just as it's listed.
-claim before report.menu_text(_, request, listed, _) {
-  audit.has_old_fastest(request, listed)
-    and every one in listed { audit.was_priced_alike(request, one) }
+// The old module has priced and timed each journey just as it's listed.
+claim before report.menu_text(_, request, _, listed, _) {
+  every one in listed { audit.was_priced_alike(request, one) }
+}
+
+// **Without --walk, the fastest journey takes exactly as long as the old one.**
+claim before report.menu_text(_, request, _, listed, _) {
+  any cli.read<Command> returned :plan(_, _, options) {
+    options.walk is not none or audit.old_fastest_took(request, listed[0].minutes)
+  }
 }
 
 // Apart from help and the list of stops, all that's printed is such a menu.
@@ -84,16 +94,24 @@ claim before Console.print(text) {
 
 claim never uses Stdout except [Console.print, cli.read, cli.report]
 
-// It only says that there's no journey if there's none, and the old search found none either.
-claim before io.report(code, _) {
-  if code == 1 {
-    any search.unbeaten_journeys(city, request) returned _ {
-      was_requested(city, request)
-        and OldPlanners.fastest(_, request) returned none
-        and every legs: List<Leg> { not travel.answers(city, request, legs) }
-    }
+// It only says that there's no journey if there's none within the limits that it names. It names
+// --walk if more walking would help, and otherwise the old search found none either.
+claim before no_journey_message(named) {
+  any search.unbeaten_journeys(city, request) returned _ {
+    was_requested(city, request)
+      and named.max_rides == request.max_rides
+      and if named.max_walking is some(limit) {
+        (any cli.read<Command> returned :plan(_, _, options) { options.walk == limit })
+          and (any legs: List<Leg> { travel.answers(city, request, legs) })
+          and every legs: List<Leg> { not travel.is_allowed(city, request, limit, legs) }
+      } else {
+        OldPlanners.fastest(_, request) returned none
+          and every legs: List<Leg> { not travel.answers(city, request, legs) }
+      }
   }
 }
+
+claim before io.report(code, _) { code != 1 or no_journey_message returned _ }
 
 // The old module that's asked is always Nairobi's.
 claim never uses OldPlanners.for_town
@@ -111,13 +129,14 @@ spec fn was_requested(city: Network, request: Request) -> Bool {
 spec fn matches_every_rival(
   city: Network,
   request: Request,
+  max_walking: Int,
   listed: [Journey],
   options: Options,
 ) -> Bool {
   every legs: List<Leg> {
     rival = travel.after_legs(request, legs)
-    if travel.answers(city, request, legs)
-        and travel.is_in_time(city, request, rival.minutes, options.spare) {
+    if travel.is_allowed(city, request, max_walking, legs)
+        and travel.is_in_time(city, request, max_walking, rival.minutes, options.spare) {
       menu.matches(listed, options.show, rival)
     }
   }
@@ -133,22 +152,28 @@ type Command =
 data Options {
   at: time.TimeOfDay?,  // when you leave (default: now, in Nairobi)
   rides: Size = 4,      // the most rides that you'll take
+  // the most minutes on foot (default: 30, or what the fastest journey needs)
+  walk: Minutes? = none,
   spare: Minutes = 45,  // how much longer than the fastest a journey may take
   show: MenuSize = 5,   // the most journeys to list
 }
 
 Command is cli.Cli
-Options is cli.Cli { at as "--at HH:MM", spare as "--spare MINUTES" }
+
+Options is cli.Cli {
+  at as "--at HH:MM", walk as "--walk MINUTES", spare as "--spare MINUTES"
+}
 
 type UnknownStop { name: Text }
-type NoJourney { max_rides: Size }
+
+// The limit on walking is none if no amount of walking would help.
+type NoJourney { max_rides: Size, max_walking: Minutes? }
 
 fn main() -> u8 {
   command = cli.read<Command>("cheaper-ways") catch e { return cli.report(e) }
   text = run(command) catch e {
     return match e {
-      NoJourney(limit) =>
-        io.report(1, "cheaper-ways: there's no journey within --rides {limit.max_rides}")
+      NoJourney(limits) => io.report(1, "cheaper-ways: {no_journey_message(limits)}")
       UnknownStop(stop) =>
         io.report(2, "cheaper-ways: no stop is named {stop.name}. Try `cheaper-ways stops`")
       Disagreement(reason) => io.report(3, "cheaper-ways: {reason.message}")
@@ -157,6 +182,14 @@ fn main() -> u8 {
 
   Console.print(text)
   0
+}
+
+fn no_journey_message(limits: NoJourney) -> LogLine {
+  if limits.max_walking is some(max_walking) {
+    "there's no journey within --rides {limits.max_rides} and --walk {max_walking}"
+  } else {
+    "there's no journey within --rides {limits.max_rides}"
+  }
 }
 
 fn run(command: Command) -> Text {
@@ -177,13 +210,21 @@ fn plan(planner: OldPlanner, from: Str, to: Str, options: Options) -> Text {
   }
 
   found = search.unbeaten_journeys(city, request)
-  unbeaten = Choices.of(found)
+  max_walking = options.walk else walk_limit.by_default(found)
+  unbeaten = Choices.within(found, max_walking)
   listed = menu.choose(unbeaten, options.spare, options.show)
-  proof menu_matches_every_rival(city, request, unbeaten.journeys, listed, options)
-  audit.confirm(planner, request, listed)
-  if listed.is_empty() { fail NoJourney { max_rides: request.max_rides } }
+  proof menu_matches_every_rival(city, request, max_walking, unbeaten.journeys, listed, options)
+
+  fastest = found.fewest_minutes()
+  audit.confirm(planner, request, listed, fastest)
+  if fastest is none {
+    fail NoJourney { max_rides: request.max_rides, max_walking: none }
+  }
+
+  if listed.is_empty() { fail NoJourney { max_rides: request.max_rides, max_walking } }
+
   left_out = menu.left_out(unbeaten, listed, options.spare, options.show)
-  report.menu_text(city, request, listed, left_out)
+  report.menu_text(city, request, max_walking, listed, left_out)
 }
 
 fn stop_named(city: Network, name: Str) -> StopId {

@@ -5,7 +5,7 @@ import server/scenarios { CommandResult, run_command }
 fn with_tool(scene: fn()) { scenarios.run(main, autostart: false, scene) }
 
 const kibera_menu = """
-  Kibera to Westlands, leaving at 12:00
+  Kibera to Westlands, leaving at 12:00, walking at most 34 min
 
   1. KSh 70, 58 min, 1 change, 10 min on foot, arriving at 12:58 (fastest)
      12:00  Wait for route 8                        5 min
@@ -20,13 +20,12 @@ const kibera_menu = """
      12:34  Wait for route 118                     13 min
      12:47  Ride route 118 to Westlands            20 min  KSh 40
 
-  Raise --spare to see 1 more journey.
-
   """
 
 test "a walk saves a second fare" with scenarios {
   with_tool(() => {
-    expect run_command("plan kibera westlands --at 12:00") == CommandResult { stdout: kibera_menu }
+    expect run_command("plan kibera westlands --at 12:00 --walk 34")
+      == CommandResult { stdout: kibera_menu }
   })
 }
 
@@ -40,11 +39,11 @@ test "the last line names just the options that have to be raised" with scenario
       ("--spare 143 --show 7", "Raise --spare to see 1 more journey."),
       ("--spare 144 --show 6", "Raise --show to see 1 more journey."),
     ] {
-      printed = run_command("plan railways embakasi --at 06:28 {options}").stdout
+      printed = run_command("plan railways embakasi --at 06:28 --walk 999 {options}").stdout
       expect printed.lines().last() == last_line
     }
 
-    whole = run_command("plan railways embakasi --at 06:28 --spare 144 --show 7").stdout
+    whole = run_command("plan railways embakasi --at 06:28 --walk 999 --spare 144 --show 7").stdout
     expect whole.contains("\n7. KSh 50, 202 min") and not whole.contains("Raise")
   })
 }
@@ -53,7 +52,7 @@ test "the defaults are 4 rides, 45 spare minutes and 5 journeys" with scenarios 
   expect Options { at: none } == Options { at: none, rides: 4, spare: 45, show: 5 }
 
   with_tool(() => {
-    trip = "plan rongai parklands --at 08:10"
+    trip = "plan rongai parklands --at 08:10 --walk 999"
     usual = run_command(trip)
     expect usual == run_command("{trip} --rides 4 --spare 45 --show 5")
     for option in ["--rides 3", "--spare 44", "--spare 46", "--show 4", "--show 6"] {
@@ -93,7 +92,7 @@ test "fares rise from 06:30 to 09:00 and from 16:30 to 19:30" with scenarios {
 
 test "seconds in --at are ignored" with scenarios {
   with_tool(() => {
-    expect run_command("plan kibera westlands --at 12:00:59").stdout == kibera_menu
+    expect run_command("plan kibera westlands --at 12:00:59 --walk 34").stdout == kibera_menu
   })
 }
 
@@ -104,7 +103,7 @@ test "a stop's name is matched whole, and a trip to the same stop is free" with 
     }
 
     expect run_command("plan 'bus station' 'BUS STATION' --at 23:59") == CommandResult {
-      stdout: "Bus Station to Bus Station, leaving at 23:59\n\n"
+      stdout: "Bus Station to Bus Station, leaving at 23:59, walking at most 30 min\n\n"
         + "1. KSh 0, 0 min, no changes, no walking, arriving at 23:59\n",
     }
   })
@@ -137,6 +136,7 @@ test "no journey exits with 1, and a wrong command line with 2" with scenarios {
 test "no menu is printed if the old module disagrees"
     with Env = FakeEnv.new(), Log = FakeLog.new(), Stdout, Console = FakeStdout.new() {
   Env.arguments = ["plan", "kibera", "westlands"]
+  Env.arguments.extend(each(List<Text>(), ["--walk", "9"], ["--walk", "0"]))
   OldPlanners.fastest.answer_next(none)
   expect main() == 3 and Stdout.out == ""
   expect Log.lines == ["cheaper-ways: the old planner disagrees about the fastest journey"]
@@ -147,4 +147,163 @@ test "a journey leaves now, by Nairobi's clock" {
 
   _ = tasks.sleep(12h + 7m)  // It's now tomorrow in Nairobi, but not by UTC.
   expect departure(none) == 7
+}
+
+const umoja_menu = """
+  Westlands to Umoja, leaving at 23:01, walking at most 30 min
+
+  1. KSh 110, 75 min, 2 changes, 7 min on foot, arriving at 00:16 (fastest)
+     23:01  Wait for route 23                       3 min
+     23:04  Ride route 23 to Odeon                 13 min  KSh 40
+     23:17  Walk to Kencom                          7 min
+     23:24  Wait for route 34                       9 min
+     23:33  Ride route 34 to Donholm               30 min  KSh 50
+     00:03  Wait for route 60                       5 min
+     00:08  Ride route 60 to Umoja                  8 min  KSh 20
+
+  2. KSh 90, 79 min, 1 change, 24 min on foot, arriving at 00:20 (fewest changes)
+     23:01  Wait for route 23                       3 min
+     23:04  Ride route 23 to Odeon                 13 min  KSh 40
+     23:17  Walk to Kencom                          7 min
+     23:24  Wait for route 34                       9 min
+     23:33  Ride route 34 to Donholm               30 min  KSh 50
+     00:03  Walk to Umoja                          17 min
+
+  3. KSh 80, 84 min, 1 change, 30 min on foot, arriving at 00:25 (cheapest, fewest changes)
+     23:01  Wait for route 23                       3 min
+     23:04  Ride route 23 to Odeon                 13 min  KSh 40
+     23:17  Walk to Kencom                          7 min
+     23:24  Walk to Bus Station                     6 min
+     23:30  Walk to Gikomba                        17 min
+     23:47  Wait for route 60                       5 min
+     23:52  Ride route 60 to Umoja                 33 min  KSh 40
+
+  """
+
+test "without --walk, a journey may walk 30 minutes in all" with scenarios {
+  with_tool(() => {
+    expect run_command("plan westlands umoja --at 23:01") == CommandResult { stdout: umoja_menu }
+  })
+}
+
+const eastleigh_menu = """
+  Kawangware to Eastleigh, leaving at 08:10, walking at most 30 min
+
+  1. KSh 130, 80 min, 1 change, 6 min on foot, arriving at 09:30 (fastest, fewest changes)
+     08:10  Wait for route 46                       5 min
+     08:15  Ride route 46 to Kencom                39 min  KSh 90
+     08:54  Walk to Bus Station                     6 min
+     09:00  Wait for route 9                        4 min
+     09:04  Ride route 9 to Eastleigh              26 min  KSh 40
+
+  2. KSh 120, 82 min, 2 changes, 14 min on foot, arriving at 09:32
+     08:10  Wait for route 102                     11 min
+     08:21  Ride route 102 to Kangemi              14 min  KSh 20
+     08:35  Wait for route 23                       3 min
+     08:38  Ride route 23 to Museum Hill           21 min  KSh 70
+     08:59  Walk to Ngara                          14 min
+     09:13  Wait for route 9                        4 min
+     09:17  Ride route 9 to Eastleigh              15 min  KSh 30
+
+  3. KSh 120, 85 min, 1 change, 22 min on foot, arriving at 09:35 (fewest changes)
+     08:10  Wait for route 46                       5 min
+     08:15  Ride route 46 to Kencom                39 min  KSh 90
+     08:54  Walk to Odeon                           7 min
+     09:01  Walk to Ngara                          15 min
+     09:16  Wait for route 9                        4 min
+     09:20  Ride route 9 to Eastleigh              15 min  KSh 30
+
+  4. KSh 100, 92 min, 2 changes, 30 min on foot, arriving at 09:42
+     08:10  Wait for route 102                     11 min
+     08:21  Ride route 102 to Kangemi              14 min  KSh 20
+     08:35  Wait for route 23                       3 min
+     08:38  Ride route 23 to Westlands             15 min  KSh 50
+     08:53  Walk to Museum Hill                    16 min
+     09:09  Walk to Ngara                          14 min
+     09:23  Wait for route 9                        4 min
+     09:27  Ride route 9 to Eastleigh              15 min  KSh 30
+
+  5. KSh 80, 114 min, 2 changes, 30 min on foot, arriving at 10:04 (cheapest)
+     08:10  Wait for route 102                     11 min
+     08:21  Ride route 102 to Kangemi              14 min  KSh 20
+     08:35  Wait for the fare to drop              25 min
+     09:00  Ride route 23 to Westlands             15 min  KSh 30
+     09:15  Walk to Museum Hill                    16 min
+     09:31  Walk to Ngara                          14 min
+     09:45  Wait for route 9                        4 min
+     09:49  Ride route 9 to Eastleigh              15 min  KSh 30
+
+  Raise --spare and --show to see 3 more journeys.
+
+  """
+
+test "the advice only counts journeys within the limit on walking" with scenarios {
+  with_tool(() => {
+    expect run_command("plan kawangware eastleigh --at 08:10")
+      == CommandResult { stdout: eastleigh_menu }
+  })
+}
+
+const stadium_menu = """
+  Bus Station to City Stadium, leaving at 12:00, walking at most 30 min
+
+  1. KSh 30, 20 min, no changes, no walking, arriving at 12:20 (fastest)
+     12:00  Wait for route 58                       4 min
+     12:04  Ride route 58 to City Stadium          16 min  KSh 30
+
+  2. KSh 20, 28 min, no changes, 15 min on foot, arriving at 12:28 (cheapest)
+     12:00  Wait for route 58                       4 min
+     12:04  Ride route 58 to Gikomba                9 min  KSh 20
+     12:13  Walk to City Stadium                   15 min
+
+  """
+
+test "a journey with no walks says so" with scenarios {
+  with_tool(() => {
+    expect run_command("plan 'bus station' 'city stadium' --at 12:00")
+      == CommandResult { stdout: stadium_menu }
+  })
+}
+
+const kencom_menu = """
+  Westlands to Kencom, leaving at 10:00, walking at most 52 min
+
+  1. KSh 0, 52 min, no changes, 52 min on foot, arriving at 10:52
+     10:00  Walk to Museum Hill                    16 min
+     10:16  Walk to Ngara                          14 min
+     10:30  Walk to Odeon                          15 min
+     10:45  Walk to Kencom                          7 min
+
+  """
+
+test "without --walk, the limit stretches to allow a fastest journey" with scenarios {
+  with_tool(() => {
+    expect run_command("plan westlands kencom --at 10:00 --rides 0")
+      == CommandResult { stdout: kencom_menu }
+  })
+}
+
+test "the message for no journey only names --walk if more walking would help" with scenarios {
+  with_tool(() => {
+    on_foot = "plan westlands kencom --at 10:00 --rides 0"
+    expect run_command("{on_foot} --walk 52").stdout == kencom_menu
+    expect run_command("{on_foot} --walk 51") == CommandResult {
+      exit_code: 1,
+      stderr: "cheaper-ways: there's no journey within --rides 0 and --walk 51\n",
+    }
+
+    expect run_command("plan karen ruaka --rides 1 --walk 0") == CommandResult {
+      exit_code: 1,
+      stderr: "cheaper-ways: there's no journey within --rides 1\n",
+    }
+  })
+}
+
+test "--walk has to be a whole number, 0 or more" with scenarios {
+  with_tool(() => {
+    for minutes in ["-1", "1.5", "ten", "10m", "''", ""] {
+      refused = run_command("plan kibera westlands --at 12:00 --walk {minutes}")
+      expect refused.exit_code == 2 and refused.stdout == "" and refused.stderr.contains("--walk")
+    }
+  })
 }

@@ -28,8 +28,10 @@ pub fn arrivals(town: Town, request: Request, horizon: Int) -> List<TotalsWithWa
   arrived
 }
 
-// Returns the unbeaten ways in order. Of those that tie, it has the one that walks least.
-pub fn unbeaten(ways: [TotalsWithWalk]) -> List<TotalsWithWalk> {
+// Returns the unbeaten ways within the limit, in order. Of those that tie, it has the one that
+// walks least.
+pub fn unbeaten(all_ways: [TotalsWithWalk], max_walking: Int) -> List<TotalsWithWalk> {
+  ways = all_ways.filter(one => one.1 <= max_walking)
   var best = ways.filter(one => not ways.any(other => beats(other.0, one.0))).sorted()
   best.dedup_by(one => one.0)
   best

@@ -5,8 +5,15 @@ import ./network { Minutes, Network, minutes_per_day }
 
 const action_width = 38
 
-pub fn menu_text(city: Network, request: Request, listed: [Journey], left_out: LeftOut) -> Text {
+pub fn menu_text(
+  city: Network,
+  request: Request,
+  max_walking: Minutes,
+  listed: [Journey],
+  left_out: LeftOut,
+) -> Text {
   var text = "{trip_name(city, request)}, leaving at {clock_time(request.depart)}"
+  text.add(", walking at most {max_walking} min")
   for at, one in listed {
     text.add("\n\n{at + 1}. {summary(request, one, listed)}{timeline(city, request, one)}")
   }

@@ -36,4 +36,4 @@ pub fn front_with_walks(offers: [TotalsWithWalk]) -> Front {
 
 pub fn front_of(offers: [Totals]) -> Front { front_with_walks(offers.map(one => (one, 0))) }
 
-pub fn choices_of(offers: [Totals]) -> Choices { Choices.of(front_of(offers)) }
+pub fn choices_of(offers: [Totals]) -> Choices { Choices.within(front_of(offers), 0) }

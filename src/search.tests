@@ -9,11 +9,11 @@ import ./towns { home, island, market, office, random_town, school, village }
 const commute = Request { from: home, to: office, depart: 12 * 60, max_rides: 3 }
 
 // Searches the village, and has the old module confirm what's found.
-fn found(request: Request) -> List<Totals> {
+fn found(request: Request, max_walking: Minutes = 30) -> List<Totals> {
   planner = village()
-  unbeaten = Choices.of(unbeaten_journeys(planner.network(), request))
-  audit.confirm(planner, request, unbeaten.journeys)
-  totals(unbeaten.journeys).sorted()
+  front = unbeaten_journeys(planner.network(), request)
+  audit.confirm(planner, request, front.journeys, front.fewest_minutes())
+  totals(Choices.within(front, max_walking).journeys).sorted()
 }
 
 test "a slow, cheap journey is kept beside the fastest" {
@@ -24,6 +24,12 @@ test "the limit on rides is kept" {
   expect found(Request { ..commute, max_rides: 0 }) == []
   expect found(Request { ..commute, max_rides: 1 }) == [(55, 40, 1)]
   expect found(Request { ..commute, max_rides: 1 << 56 }) == found(commute)
+}
+
+test "the limit on walking is kept" {
+  expect found(commute, max_walking: 4) == [(29, 60, 2), (55, 40, 1)]
+  expect found(commute, max_walking: 3) == [(47, 70, 2), (55, 40, 1)]
+  expect found(Request { ..commute, from: market, to: school, max_rides: 0 }, max_walking: 3) == []
 }
 
 test "a journey can start or end with a walk, or be only that" {
@@ -58,8 +64,12 @@ fn check_random_trip(edit rng: random.Rng) {
   request = Request { from: 0, to: 1, depart, max_rides: rng.below(5) }
 
   planner = OldPlanner.for_town(town)
-  unbeaten = Choices.of(unbeaten_journeys(planner.network(), request))
+  front = unbeaten_journeys(planner.network(), request)
+  expect audit.confirm(planner, request, front.journeys, front.fewest_minutes()) succeeds
+
   ways = model.arrivals(town, request, horizon: 80)
-  expect totals_with_walks(unbeaten.journeys).sorted() == model.unbeaten(ways)
-  expect audit.confirm(planner, request, unbeaten.journeys) succeeds
+  for max_walking in [0, rng.below(8), rng.below(25), 80] {
+    unbeaten = Choices.within(front, max_walking)
+    expect totals_with_walks(unbeaten.journeys).sorted() == model.unbeaten(ways, max_walking)
+  }
 }

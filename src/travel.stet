@@ -79,18 +79,31 @@ pub spec fn answers(city: Network, request: Request, legs: [Leg]) -> Bool {
   can_travel(city, request, legs) and end.stop == request.to and end.rides <= request.max_rides
 }
 
-// A journey of this many minutes takes at most `spare` longer than any way to make the trip.
-pub spec fn is_in_time(city: Network, request: Request, minutes: Int, spare: Int) -> Bool {
+// They also keep to a limit on walking.
+pub spec fn is_allowed(city: Network, request: Request, max_walking: Int, legs: [Leg]) -> Bool {
+  answers(city, request, legs) and after_legs(request, legs).walking <= max_walking
+}
+
+// A journey of this many minutes takes at most `spare` longer than any allowed way.
+pub spec fn is_in_time(
+  city: Network,
+  request: Request,
+  max_walking: Int,
+  minutes: Int,
+  spare: Int,
+) -> Bool {
   every legs: List<Leg> {
-    if answers(city, request, legs) { minutes <= after_legs(request, legs).minutes + spare }
+    if is_allowed(city, request, max_walking, legs) {
+      minutes <= after_legs(request, legs).minutes + spare
+    }
   }
 }
 
-// Any way to make the trip that's no worse than this journey only ties with it, and walks no less.
-pub spec fn is_unbeatable(city: Network, request: Request, one: Journey) -> Bool {
+// Any allowed way that's no worse than this journey only ties with it, and walks no less.
+pub spec fn is_unbeatable(city: Network, request: Request, max_walking: Int, one: Journey) -> Bool {
   every legs: List<Leg> {
     rival = after_legs(request, legs)
-    if answers(city, request, legs) and is_no_worse(rival, progress_of(one)) {
+    if is_allowed(city, request, max_walking, legs) and is_no_worse(rival, progress_of(one)) {
       can_replace(progress_of(one), rival)
     }
   }

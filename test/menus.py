@@ -1,7 +1,6 @@
 #!/usr/bin/env python3
 """Runs the built program between every two stops, and checks the menus as they're printed."""
 import itertools
-import math
 import os
 import re
 import subprocess
@@ -13,9 +12,9 @@ import timetable
 TIMES = ["05:50", "06:29", "08:10", "08:55", "12:00", "16:00", "18:45", "19:29", "23:59"]
 DEFAULTS = {"rides": 4, "spare": 45, "show": 5}
 WHOLE_MENU = {"spare": 2**63 - 1, "show": 2**63 - 1}
-NO_LIMITS = {"rides": 2**56, **WHOLE_MENU}
+NO_LIMITS = {"rides": 2**56, "walk": 2**63 - 1, **WHOLE_MENU}
 
-# Their number has no factor in common with that of the times or the stops, so that they all mix.
+# Each list's size has no factor in common with that of the times or the stops, so they all mix.
 TIGHT_LIMITS = [
     {"rides": 0},
     {"rides": 1, "spare": 120},
@@ -24,6 +23,13 @@ TIGHT_LIMITS = [
     {"spare": 0},
     {"spare": 30, "show": 2},
     {"spare": 90, "show": 3},
+]
+WALK_LIMITS = [
+    {"walk": 0},
+    {"walk": 6, "spare": 0},
+    {"walk": 13, "rides": 2},
+    {"walk": 20, "show": 2},
+    {"walk": 45, "rides": 1},
 ]
 
 SUMMARY = re.compile(
@@ -122,13 +128,18 @@ def checked_menu(trip, depart, options):
     exit_code, menu = run("plan", *trip, "--at", depart, *flags)
     max_rides = (DEFAULTS | options)["rides"]
     fastest = timetable.fastest_from(trip[0], max_rides)[trip[1]]
-    assert exit_code == (1 if fastest == math.inf else 0), (trip, depart, options)
+    ways = timetable.ways_from(trip[0], max_rides)[trip[1]]
+    needed = min((walking for minutes, walking in ways if minutes == fastest), default=0)
+    max_walking = options.get("walk", max(30, needed))
+    allowed = [minutes for minutes, walking in ways if walking <= max_walking]
+    assert exit_code == (0 if allowed else 1), (trip, depart, options)
     if exit_code == 1:
         assert menu == "", menu
         return Menu([])
 
     heading, *journeys = menu.removesuffix("\n").split("\n\n")
-    assert heading == f"{trip[0]} to {trip[1]}, leaving at {depart}", menu
+    limit = f"walking at most {max_walking} min"
+    assert heading == f"{trip[0]} to {trip[1]}, leaving at {depart}, {limit}", menu
     left_out, to_raise = 0, ""
     if footer := FOOTER.fullmatch(journeys[-1]):
         left_out, to_raise = int(footer[2]), footer[1]
@@ -139,7 +150,9 @@ def checked_menu(trip, depart, options):
 
     listed = [checked_totals(journey, depart, max_rides) for journey in journeys]
     check_labels(journeys, listed)
-    assert listed == sorted(listed) and listed[0].minutes == fastest, menu
+    assert listed == sorted(listed) and listed[0].minutes == min(allowed), menu
+    assert "walk" in options or listed[0].minutes == fastest, menu
+    assert all(one.walking <= max_walking for one in listed), menu
     for one, other in itertools.permutations(listed, 2):
         assert one.minutes > other.minutes or one.fare > other.fare or one.changes > other.changes, menu
 
@@ -186,6 +199,6 @@ stops = sorted(timetable.STOPS)
 assert run("stops") == (0, "".join(f"{stop}\n" for stop in stops))
 
 with ThreadPoolExecutor(max_workers=4) as pool:
-    for choices in [{}, NO_LIMITS], TIGHT_LIMITS:
+    for choices in [{}, NO_LIMITS], TIGHT_LIMITS, WALK_LIMITS:
         trips = itertools.product(stops, repeat=2)
         list(pool.map(check_plan, trips, itertools.cycle(TIMES), itertools.cycle(choices)))

@@ -60,6 +60,34 @@ def fastest_from(origin, max_rides):
     return earliest
 
 
+def keep(ways, minutes, walking):
+    """Adds a way to a stop's set, unless one is as fast and walks no more."""
+    if any(taken <= minutes and walked <= walking for taken, walked in ways):
+        return False
+    ways.add((minutes, walking))
+    return True
+
+
+@functools.cache
+def ways_from(origin, max_rides):
+    """Returns pairs of minutes and minutes on foot for each stop, with the best for any limit."""
+    ways = {stop: {(0, 0)} if stop == origin else set() for stop in STOPS}
+    if max_rides > 0:
+        before = ways_from(origin, min(max_rides, len(STOPS)) - 1)
+        ways = {stop: set(before[stop]) for stop in STOPS}
+        for (start, end, _), ride in RIDES.items():
+            for minutes, walking in before[start]:
+                keep(ways[end], minutes + ride.wait + ride.minutes, walking)
+
+    while any([
+        keep(ways[end], minutes + length, walking + length)
+        for (start, end), length in WALKS.items()
+        for minutes, walking in ways[start]
+    ]):
+        pass
+    return ways
+
+
 NETWORK = read_network()
 STOPS = NETWORK["Stops"]
 

@@ -1,20 +1,22 @@
 part of main
 
-// Any way to make the trip in time is no better than a journey that the menu had to consider.
+// Any allowed way to make the trip in time is no better than a journey that the menu had to
+// consider.
 proof fn menu_matches_every_rival(
   city: Network,
   request: Request,
+  max_walking: Int,
   found: [Journey],
   listed: [Journey],
   options: Options,
 ) {
-  require every one in found { travel.answers(city, request, one.legs) }
+  require every one in found { travel.is_allowed(city, request, max_walking, one.legs) }
   require every one in found {
     travel.progress_of(one) == travel.after_legs(request, one.legs)
   }
 
   require every legs: List<Leg> {
-    if travel.answers(city, request, legs) {
+    if travel.is_allowed(city, request, max_walking, legs) {
       any one in found {
         travel.is_no_worse(travel.progress_of(one), travel.after_legs(request, legs))
       }
@@ -27,5 +29,5 @@ proof fn menu_matches_every_rival(
     }
   }
 
-  claim matches_every_rival(city, request, listed, options)
+  claim matches_every_rival(city, request, max_walking, listed, options)
 }
