@@ -16,13 +16,13 @@ import ./walk_limit
 
 // On any menu that the program writes, no journey is beaten, and each can really be made
 // within the limits on rides and walking.
-claim before report.menu_text(city, request, max_walking, listed, _) {
+claim before report.menu_text(city, request, max_walking, listed, _, _) {
   menu.none_is_beaten(listed)
     and every one in listed { travel.is_allowed(city, request, max_walking, one.legs) }
 }
 
 // No allowed way to make the trip is faster than all that are listed.
-claim before report.menu_text(city, request, max_walking, listed, _) {
+claim before report.menu_text(city, request, max_walking, listed, _, _) {
   every legs: List<Leg> {
     if travel.is_allowed(city, request, max_walking, legs) {
       any one in listed { one.minutes <= travel.after_legs(request, legs).minutes }
@@ -31,15 +31,15 @@ claim before report.menu_text(city, request, max_walking, listed, _) {
 }
 
 // Nor is a listed journey beaten by any other allowed way to make the trip.
-claim before report.menu_text(city, request, max_walking, listed, _) {
+claim before report.menu_text(city, request, max_walking, listed, _, _) {
   every one in listed { travel.is_unbeatable(city, request, max_walking, one) }
 }
 
 // The menu is for the trip that was asked for.
-claim before report.menu_text(city, request, _, _, _) { was_requested(city, request) }
+claim before report.menu_text(city, request, _, _, _, _) { was_requested(city, request) }
 
 // It's the one that was chosen from that trip's search, and says how many it leaves out.
-claim before report.menu_text(city, request, max_walking, listed, left_out) {
+claim before report.menu_text(city, request, max_walking, listed, left_out, _) {
   any cli.read<Command> returned :plan(_, _, options) {
     any search.unbeaten_journeys(searched, asked) returned found {
       searched == city
@@ -55,7 +55,7 @@ claim before report.menu_text(city, request, max_walking, listed, left_out) {
 }
 
 // It keeps to --show and --spare.
-claim before report.menu_text(city, request, max_walking, listed, _) {
+claim before report.menu_text(city, request, max_walking, listed, _, _) {
   any cli.read<Command> returned :plan(_, _, options) {
     listed.size <= options.show and every one in listed {
       travel.is_in_time(city, request, max_walking, one.minutes, options.spare)
@@ -64,27 +64,31 @@ claim before report.menu_text(city, request, max_walking, listed, _) {
 }
 
 // It does as well as any allowed way to make the trip within --spare, as far as --show has room.
-claim before report.menu_text(city, request, max_walking, listed, _) {
+claim before report.menu_text(city, request, max_walking, listed, _, _) {
   any cli.read<Command> returned :plan(_, _, options) {
     matches_every_rival(city, request, max_walking, listed, options)
   }
 }
 
 // The old module has confirmed it.
-claim before report.menu_text(_, request, _, listed, _) {
+claim before report.menu_text(_, request, _, listed, _, _) {
   audit.confirm(_, request, listed, _) returned _
 }
 
 // The old module has priced and timed each journey just as it's listed.
-claim before report.menu_text(_, request, _, listed, _) {
+claim before report.menu_text(_, request, _, listed, _, _) {
   every one in listed { audit.was_priced_alike(request, one) }
 }
 
-// **Without --walk, the fastest journey takes exactly as long as the old one.**
-claim before report.menu_text(_, request, _, listed, _) {
-  any cli.read<Command> returned :plan(_, _, options) {
-    options.walk is not none or audit.old_fastest_took(request, listed[0].minutes)
-  }
+// **The fastest journey takes exactly as long as the old one,** plus the delay that the menu gives.
+// Without --walk there's no delay.
+claim before report.menu_text(_, request, _, listed, _, delay) {
+  listed.size > 0
+    and (every one in listed { listed[0].minutes <= one.minutes })
+    and audit.old_fastest_took(request, listed[0].minutes - delay)
+    and any cli.read<Command> returned :plan(_, _, options) {
+      options.walk is not none or delay == 0
+    }
 }
 
 // Apart from help and the list of stops, all that's printed is such a menu.
@@ -152,8 +156,7 @@ type Command =
 data Options {
   at: time.TimeOfDay?,  // when you leave (default: now, in Nairobi)
   rides: Size = 4,      // the most rides that you'll take
-  // the most minutes on foot (default: 30, or what the fastest journey needs)
-  walk: Minutes? = none,
+  walk: Minutes?,       // the most walking in all (default: 30, or more if the fastest needs it)
   spare: Minutes = 45,  // how much longer than the fastest a journey may take
   show: MenuSize = 5,   // the most journeys to list
 }
@@ -215,16 +218,13 @@ fn plan(planner: OldPlanner, from: Str, to: Str, options: Options) -> Text {
   listed = menu.choose(unbeaten, options.spare, options.show)
   proof menu_matches_every_rival(city, request, max_walking, unbeaten.journeys, listed, options)
 
-  fastest = found.fewest_minutes()
-  audit.confirm(planner, request, listed, fastest)
-  if fastest is none {
-    fail NoJourney { max_rides: request.max_rides, max_walking: none }
-  }
-
+  fewest_minutes = found.fewest_minutes()
+  audit.confirm(planner, request, listed, fewest_minutes)
+  fastest = fewest_minutes else fail NoJourney { max_rides: request.max_rides, max_walking: none }
   if listed.is_empty() { fail NoJourney { max_rides: request.max_rides, max_walking } }
 
   left_out = menu.left_out(unbeaten, listed, options.spare, options.show)
-  report.menu_text(city, request, max_walking, listed, left_out)
+  report.menu_text(city, request, max_walking, listed, left_out, listed[0].minutes - fastest)
 }
 
 fn stop_named(city: Network, name: Str) -> StopId {

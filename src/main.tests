@@ -49,7 +49,8 @@ test "the last line names just the options that have to be raised" with scenario
 }
 
 test "the defaults are 4 rides, 45 spare minutes and 5 journeys" with scenarios {
-  expect Options { at: none } == Options { at: none, rides: 4, spare: 45, show: 5 }
+  expect Options { at: none, walk: none }
+    == Options { at: none, rides: 4, walk: none, spare: 45, show: 5 }
 
   with_tool(() => {
     trip = "plan rongai parklands --at 08:10 --walk 999"
@@ -305,5 +306,35 @@ test "--walk has to be a whole number, 0 or more" with scenarios {
       refused = run_command("plan kibera westlands --at 12:00 --walk {minutes}")
       expect refused.exit_code == 2 and refused.stdout == "" and refused.stderr.contains("--walk")
     }
+  })
+}
+
+const short_walk_menu = """
+  Kibera to Westlands, leaving at 12:00, walking at most 9 min
+
+  1. KSh 130, 83 min, 3 changes, 6 min on foot, arriving at 13:23
+     12:00  Wait for route 8                        5 min
+     12:05  Ride route 8 to Railways               31 min  KSh 50
+     12:36  Walk to Bus Station                     6 min
+     12:42  Wait for route 9                        4 min
+     12:46  Ride route 9 to Ngara                  11 min  KSh 20
+     12:57  Wait for route 45                       3 min
+     13:00  Ride route 45 to Odeon                  7 min  KSh 20
+     13:07  Wait for route 23                       3 min
+     13:10  Ride route 23 to Westlands             13 min  KSh 40
+
+  Raise --spare to see 1 more journey.
+
+  Raise --walk to arrive 25 min sooner.
+
+  """
+
+test "if the limit rules out every fastest journey, the menu says what that costs" with scenarios {
+  with_tool(() => {
+    trip = "plan kibera westlands --at 12:00"
+    expect run_command("{trip} --walk 9 --spare 0") == CommandResult { stdout: short_walk_menu }
+    expect run_command("{trip} --walk 9").stdout
+      .ends_with("\n\nRaise --walk to arrive 25 min sooner.\n")
+    expect not run_command("{trip} --walk 10").stdout.contains("Raise --walk")
   })
 }

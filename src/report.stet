@@ -5,12 +5,14 @@ import ./network { Minutes, Network, minutes_per_day }
 
 const action_width = 38
 
+// `delay` is how much later the limit on walking makes the fastest journey arrive.
 pub fn menu_text(
   city: Network,
   request: Request,
   max_walking: Minutes,
   listed: [Journey],
   left_out: LeftOut,
+  delay: Minutes,
 ) -> Text {
   var text = "{trip_name(city, request)}, leaving at {clock_time(request.depart)}"
   text.add(", walking at most {max_walking} min")
@@ -19,6 +21,7 @@ pub fn menu_text(
   }
 
   if left_out.count > 0 { text.add("\n\n{advice(left_out)}") }
+  if delay > 0 { text.add("\n\nRaise --walk to arrive {delay} min sooner.") }
 
   text
 }

@@ -11,7 +11,7 @@ test "a menu shows each wait, ride and walk, and what each journey is best at" {
     .then(Leg { route: "slow", to: office, pause: 5, wait: 5, moving: 50, fare: 40 })
   left_out = LeftOut { count: 2, needs_spare: true, needs_places: true }
 
-  expect menu_text(village().network(), request, 15, [quick, patient], left_out) == """
+  expect menu_text(village().network(), request, 15, [quick, patient], left_out, delay: 1) == """
     Home to Office, leaving at 08:50, walking at most 15 min
 
     1. KSh 90, 29 min, 1 change, 4 min on foot, arriving at 09:19 (fastest)
@@ -26,6 +26,8 @@ test "a menu shows each wait, ride and walk, and what each journey is best at" {
        09:00  Ride route slow to Office              50 min  KSh 40
 
     Raise --spare and --show to see 2 more journeys.
+
+    Raise --walk to arrive 1 min sooner.
     """
 }
 

@@ -140,6 +140,9 @@ def checked_menu(trip, depart, options):
     heading, *journeys = menu.removesuffix("\n").split("\n\n")
     limit = f"walking at most {max_walking} min"
     assert heading == f"{trip[0]} to {trip[1]}, leaving at {depart}, {limit}", menu
+    if delay := min(allowed) - fastest:
+        assert journeys.pop() == f"Raise --walk to arrive {delay} min sooner.", menu
+
     left_out, to_raise = 0, ""
     if footer := FOOTER.fullmatch(journeys[-1]):
         left_out, to_raise = int(footer[2]), footer[1]
