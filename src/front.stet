@@ -1,9 +1,8 @@
 import ./journey { Journey }
 import ./network { Minutes }
 
-// The journeys to one stop that are worth keeping, which is known as a Pareto front. One that's
-// otherwise beaten stays if it walks less, since a limit on walking may rule out those that beat
-// it.
+// The journeys to one stop that are worth keeping, which is known as a Pareto front. A beaten one
+// stays if it walks less, since a limit on walking may rule out those that beat it.
 pub type Front { pub readonly journeys: List<Journey> }
   claim every i, one in @journeys {
     every j, other in @journeys { i == j or not one.can_replace(other) }

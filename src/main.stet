@@ -5,6 +5,7 @@ import io
 import time
 import ./audit { Disagreement }
 import ./choices { Choices }
+import ./front { Front }
 import ./journey { Journey, Leg, Request }
 import ./menu { MenuSize }
 import ./network { MinuteOfDay, Minutes, Network, StopId }
@@ -14,11 +15,36 @@ import ./search
 import ./travel
 import ./walk_limit
 
-// On any menu that the program writes, no journey is beaten, and each can really be made
-// within the limits on rides and walking.
+// On any menu that the program writes, no journey is beaten, and each can really be made within the
+// limits on rides and walking.
 claim before report.menu_text(city, request, max_walking, listed, _, _) {
   menu.none_is_beaten(listed)
     and every one in listed { travel.is_allowed(city, request, max_walking, one.legs) }
+}
+
+// **No journey walks more than the limit,** and its minutes on foot are those of its legs.
+claim before report.menu_text(_, request, max_walking, listed, _, _) {
+  every one in listed {
+    one.walking <= max_walking and one.walking == travel.after_legs(request, one.legs).walking
+  }
+}
+
+// That limit is --walk. Without it, it's 30 or the least that a fastest way walks, if that's more.
+claim before report.menu_text(city, request, max_walking, _, _, _) {
+  any cli.read<Command> returned :plan(_, _, options) {
+    if options.walk is some(given) {
+      max_walking == given
+    } else {
+      is_default_limit(city, request, max_walking)
+    }
+  }
+}
+
+// **No bargain within the limits is missed** by the journeys that the menu is chosen from.
+claim before report.menu_text(city, request, max_walking, listed, _, _) {
+  any menu.choose(unbeaten, _, _) returned chosen {
+    chosen == listed and has_every_bargain(city, request, max_walking, unbeaten.journeys)
+  }
 }
 
 // No allowed way to make the trip is faster than all that are listed.
@@ -130,6 +156,38 @@ spec fn was_requested(city: Network, request: Request) -> Bool {
   }
 }
 
+spec fn is_default_limit(city: Network, request: Request, max_walking: Int) -> Bool {
+  max_walking >= 30
+    and (any legs: List<Leg> {
+      travel.is_fastest(city, request, legs) and travel.is_allowed(city, request, max_walking, legs)
+    })
+    and (max_walking == 30 or every legs: List<Leg> {
+      if travel.is_fastest(city, request, legs) {
+        max_walking <= travel.after_legs(request, legs).walking
+      }
+    })
+}
+
+// These journeys are all allowed, and for any allowed way, one of them is no worse.
+spec fn has_every_bargain(
+  city: Network,
+  request: Request,
+  max_walking: Int,
+  found: [Journey],
+) -> Bool {
+  (every one in found {
+    travel.is_allowed(city, request, max_walking, one.legs)
+      and travel.progress_of(one) == travel.after_legs(request, one.legs)
+  })
+    and every legs: List<Leg> {
+      if travel.is_allowed(city, request, max_walking, legs) {
+        any one in found {
+          travel.is_no_worse(travel.progress_of(one), travel.after_legs(request, legs))
+        }
+      }
+    }
+}
+
 spec fn matches_every_rival(
   city: Network,
   request: Request,
@@ -216,6 +274,8 @@ fn plan(planner: OldPlanner, from: Str, to: Str, options: Options) -> Text {
   max_walking = options.walk else walk_limit.by_default(found)
   unbeaten = Choices.within(found, max_walking)
   listed = menu.choose(unbeaten, options.spare, options.show)
+  proof default_limit_is_right(city, request, found.journeys, max_walking)
+  proof choices_are_unbeatable(city, request, max_walking, found, unbeaten)
   proof menu_matches_every_rival(city, request, max_walking, unbeaten.journeys, listed, options)
 
   fewest_minutes = found.fewest_minutes()

@@ -108,3 +108,12 @@ pub spec fn is_unbeatable(city: Network, request: Request, max_walking: Int, one
     }
   }
 }
+
+// No way to make the trip is faster than these legs, however much it walks.
+pub spec fn is_fastest(city: Network, request: Request, legs: [Leg]) -> Bool {
+  answers(city, request, legs) and every other: List<Leg> {
+    if answers(city, request, other) {
+      after_legs(request, legs).minutes <= after_legs(request, other).minutes
+    }
+  }
+}

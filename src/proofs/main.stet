@@ -10,19 +10,7 @@ proof fn menu_matches_every_rival(
   listed: [Journey],
   options: Options,
 ) {
-  require every one in found { travel.is_allowed(city, request, max_walking, one.legs) }
-  require every one in found {
-    travel.progress_of(one) == travel.after_legs(request, one.legs)
-  }
-
-  require every legs: List<Leg> {
-    if travel.is_allowed(city, request, max_walking, legs) {
-      any one in found {
-        travel.is_no_worse(travel.progress_of(one), travel.after_legs(request, legs))
-      }
-    }
-  }
-
+  require has_every_bargain(city, request, max_walking, found)
   require every one in found {
     if menu.is_in_time(one, found, options.spare) {
       menu.matches(listed, options.show, travel.progress_of(one))
@@ -30,4 +18,43 @@ proof fn menu_matches_every_rival(
   }
 
   claim matches_every_rival(city, request, max_walking, listed, options)
+}
+
+// These journeys can all be made, and one of them can replace any way to make the trip.
+spec fn is_whole_search(city: Network, request: Request, found: [Journey]) -> Bool {
+  (every one in found {
+    travel.answers(city, request, one.legs)
+      and travel.progress_of(one) == travel.after_legs(request, one.legs)
+  })
+    and every legs: List<Leg> {
+      if travel.answers(city, request, legs) {
+        any one in found {
+          travel.can_replace(travel.progress_of(one), travel.after_legs(request, legs))
+        }
+      }
+    }
+}
+
+// The journey that sets the default is a fastest way, and no other fastest way walks less.
+proof fn default_limit_is_right(city: Network, request: Request, found: [Journey], limit: Int) {
+  require is_whole_search(city, request, found)
+  claim if walk_limit.is_set_by_fastest(found, limit) { is_default_limit(city, request, limit) }
+}
+
+// A rival that's no worse than a choice is replaced by a journey that was found, which can only be
+// that same choice.
+proof fn choices_are_unbeatable(
+  city: Network,
+  request: Request,
+  max_walking: Int,
+  found: Front,
+  unbeaten: Choices,
+) {
+  require is_whole_search(city, request, found.journeys)
+  require every kept in unbeaten.journeys { found.journeys.has(kept) }
+  require every one in found.journeys {
+    one.walking > max_walking or any kept in unbeaten.journeys { kept.is_as_good_as(one) }
+  }
+
+  claim every one in unbeaten.journeys { travel.is_unbeatable(city, request, max_walking, one) }
 }
