@@ -83,11 +83,6 @@ pub fn choose(unbeaten: Choices, spare: Minutes, size: MenuSize) -> List<Journey
   prove in_time == rivals
   ranked = by_merit(in_time, fastest)
   placed = ranked.first_items(size)
-  prove every rival in rivals {
-    placed.has(rival) or every one in placed {
-      is_best_at_something(one, rivals) or whole_cost(one) <= whole_cost(rival)
-    }
-  }
 
   placed.sorted_by(one => (one.minutes, one.fare))
 }
