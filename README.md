@@ -7,23 +7,21 @@ The old Go module in matatu/ holds the network, and finds only the fastest trip.
 ## Running it
 You need Go 1.23 or later and a C compiler. `stet build` writes tmp/main, which needs the folder main.foreign beside it.
 
-    $ tmp/main plan kibera westlands --at 12:00
-    Kibera to Westlands, leaving at 12:00
+    $ tmp/main plan kibera westlands --at 12:00 --walk 35
+    Kibera to Westlands, leaving at 12:00, walking at most 35 min
 
-    1. KSh 70, 58 min, 1 change, arriving at 12:58 (fastest)
+    1. KSh 70, 58 min, 1 change, 10 min on foot, arriving at 12:58 (fastest)
        12:00  Wait for route 8                        5 min
        12:05  Ride route 8 to Prestige               10 min  KSh 30
        12:15  Walk to Yaya                           10 min
        12:25  Wait for route 118                     13 min
        12:38  Ride route 118 to Westlands            20 min  KSh 40
 
-    2. KSh 40, 67 min, no changes, arriving at 13:07 (cheapest, fewest changes)
+    2. KSh 40, 67 min, no changes, 34 min on foot, arriving at 13:07 (cheapest, fewest changes)
        12:00  Walk to Prestige                       24 min
        12:24  Walk to Yaya                           10 min
        12:34  Wait for route 118                     13 min
        12:47  Ride route 118 to Westlands            20 min  KSh 40
-
-    Raise --spare to see 1 more journey.
 
 `tmp/main stops` lists the stops. Fares rise from 06:30 to 09:00 and from 16:30 to 19:30, so try `tmp/main plan kawangware eastleigh --at 08:10`, whose cheapest journey waits for the fare to drop.
 
@@ -31,29 +29,35 @@ You need Go 1.23 or later and a C compiler. `stet build` writes tmp/main, which 
 |-|-|-|
 | `--at HH:MM` | When you leave | Now, in Nairobi |
 | `--rides N` | The most rides that you'll take | 4 |
-| `--spare MINUTES` | How much longer than the fastest a journey may take | 45 |
+| `--walk MINUTES` | The most minutes on foot, with all of a journey's walks added up | 30, or the least that a fastest journey walks, if that's more |
+| `--spare MINUTES` | How much longer a journey may take than the fastest within those two limits | 45 |
 | `--show N` | The most journeys to list | 5 |
 
-It exits with 1 if there's no journey, 2 for an unknown stop or a wrong option, and 3 if the old module disagrees with the menu.
+The menu is chosen as if journeys that walk more than the limit didn't exist. If that rules out every fastest journey, its last line says how much sooner you could arrive by raising `--walk`.
+
+Labels such as "cheapest" compare only the listed journeys, so there may be a cheaper one beyond `--walk`, `--spare` or `--show`.
+
+It exits with 1 if there's no journey within `--rides` and `--walk`, 2 for an unknown stop or a wrong option, and 3 if the old module disagrees with the menu.
 
 ## How sure it is
 **Proved,** for any network that the old module hands over (src/travel.stet says which journeys can be made on one):
 - The menu is for the stops, the `--at` and the `--rides` that were read from the command line.
-- Each listed journey can be made within that limit on rides, and its totals equal the sums of its legs.
-- No listed journey is beaten on fare, time and changes together, by another on the menu or by any other way to make the trip.
-- However you could make the trip, with any detours and pauses, the search finds a journey that's no dearer, no slower and has no more changes.
-- The menu is in order of time, and starts with a fastest possible journey. It lists at most `--show`, and none takes more than `--spare` longer than the first.
-- Of all the ways to make the trip within `--spare`, the menu has a cheapest if `--show` is at least 2, and one with fewest changes if it's at least 3.
-- An unbeaten journey within `--spare` is only left out when the menu is full. It never loses its place to one that's worse value, counting a minute as 2 shillings, unless that one is the fastest, the cheapest, or the fastest of those with fewest changes.
-- It only says that there's no journey if there's none within `--rides`.
+- Its limit on walking is `--walk`. Without that, it's 30, or if every fastest way within `--rides` walks more, the least that one of them walks.
+- Each listed journey can be made within both limits, on rides and on walking. Its totals equal the sums of its legs, and its minutes on foot the sum of its walks.
+- No listed journey is beaten on fare, time and changes together, by another on the menu or by any other way to make the trip within both limits. No way that ties with it on all three walks less.
+- However you could make the trip within both limits, with any detours and pauses, the search finds a journey within them that's no dearer, no slower and has no more changes.
+- The menu is in order of time, and starts with a fastest possible journey within both limits. It lists at most `--show`, and none takes more than `--spare` longer than the first.
+- Of all the ways to make the trip within both limits and `--spare`, the menu has a cheapest if `--show` is at least 2, and one with fewest changes if it's at least 3.
+- An unbeaten journey within both limits and `--spare` is only left out when the menu is full. It never loses its place to one that's worse value, counting a minute as 2 shillings, unless that one is the fastest, the cheapest, or the fastest of those with fewest changes.
+- It only says that there's no journey if there's none within `--rides` and `--walk`. It blames `--walk` just when more walking would give one. The message's words are only tested.
 - Apart from help and the list of stops, nothing but such a menu goes to standard output.
 
-These proofs start once the command line has been parsed and the network loaded, and stop at the journeys that are handed to src/report.stet to be put into words. They don't say that a menu gets printed, since they allow a run to hang, panic, or refuse a trip with exit code 2 or 3.
+These proofs start once the command line has been parsed and the network loaded, and stop at the journeys and numbers that are handed to src/report.stet to be put into words. They don't say that a menu gets printed, since they allow a run to hang, panic, or refuse a trip with exit code 2 or 3.
 
-**Checked on every run,** since nothing can be proved about Go code: the old module gives each listed leg and total the same fare and time, and its own fastest trip takes exactly as long as the menu's. The check itself is proved: no menu is printed unless the old module gave those answers for that trip, and "no journey" isn't unless the old search found none. The network is also checked as it's loaded, for a free ride, a rush fare below the usual one, or a stop that doesn't exist.
+**Checked on every run,** since nothing can be proved about Go code: the old module gives each listed leg and total the same fare and time. It also finds its own fastest trip, with no limit on walking. Without `--walk`, that trip takes exactly as long as the menu's fastest. With it, the two differ by just the minutes that the menu says you'd gain. The check itself is proved: no menu is printed unless the old module gave those answers for that trip, and "no journey" is only put down to `--rides` alone if the old search found none. The network is also checked as it's loaded, for a free ride, a rush fare below the usual one, or a stop that doesn't exist.
 
 **Only tested:**
-- The Go code, including Nairobi's rush hours and the network that it hands over. The search is compared with a slow model and with the old search on random towns.
-- Parsing the command line, its defaults, the time when there's no `--at`, and that each stop can be found by its name.
+- The Go code, including Nairobi's rush hours and the network that it hands over. The search is compared with a slow model and with the old search on random towns, under several limits on walking.
+- Parsing the command line, the defaults of `--rides`, `--spare` and `--show`, the time when there's no `--at`, and that each stop can be found by its name.
 - That the check against the old module lets a right menu through, and that a run ends without a panic.
-- The menu's text. For every pair of Nairobi's stops, at one of nine times of day and with a few choices of options, test/menus.py follows each printed line across the network, and works out its time and fare again. It also checks the totals, the labels, the fastest time, which journeys got a place, the last line's advice, and that the menu keeps to `--rides`, `--spare` and `--show`.
+- The menu's text. For every pair of Nairobi's stops, at one of nine times of day and with a few choices of options, test/menus.py follows each printed line across the network, and works out its time and fare again. It also checks the totals, the minutes on foot, the heading's limit, the labels, the fastest time, which journeys got a place, the advice at the end, and that the menu keeps to `--rides`, `--walk`, `--spare` and `--show`.
