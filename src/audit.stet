@@ -1,5 +1,6 @@
 // Has the old module check a menu before it's shown. Nothing can be proved about the Go code, so
 // agreement with it is checked on every run.
+import ./choices { Choice }
 import ./journey { Journey, Request }
 import ./network { Minutes }
 import ./old_planner { OldPlanner, OldPlanners, Quote, Step }
@@ -41,14 +42,15 @@ pub spec fn is_old_fastest(request: Request, fastest: Minutes?) -> Bool {
 }
 
 // The old search has no limit on walking, so `fastest` is the new search's best time without one.
-pub fn confirm(planner: OldPlanner, request: Request, journeys: [Journey], fastest: Minutes?) {
+pub fn confirm(planner: OldPlanner, request: Request, choices: [Choice], fastest: Minutes?) {
   claim if succeeds {
-    every one in journeys { was_priced_alike(request, one) }
+    every one in choices { was_priced_alike(request, one.journey) }
   }
 
   claim if succeeds { is_old_fastest(request, fastest) }
 
-  for listed in journeys {
+  for choice in choices {
+    listed = choice.journey
     steps = listed.legs.map(leg => Step { route: leg.route, to: leg.to, pause: leg.pause })
     ours = Quote { legs: listed.legs, minutes: listed.minutes, fare: listed.fare }
     if quote(planner, request, steps) != ours { fail Disagreement.other_quote }

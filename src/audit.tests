@@ -1,4 +1,5 @@
 import ./journey { Leg }
+import ./samples { by_minutes }
 import ./towns { home, office, village }
 
 const at_noon = Request { from: home, to: office, depart: 12 * 60, max_rides: 1 }
@@ -7,7 +8,7 @@ const slow = Leg { route: "slow", to: office, wait: 5, moving: 50, fare: 40 }
 
 fn confirm_leg(request: Request, leg: Leg) {
   one = Journey.starting_at(home).then(leg)
-  confirm(village(), request, [one], one.minutes)
+  confirm(village(), request, by_minutes([one]), one.minutes)
 }
 
 test "a right menu is confirmed" {
@@ -34,7 +35,7 @@ test "a menu that's slower or faster than the old search is refused" {
 test "the fastest time is checked, even if the limit on walking keeps it off the menu" {
   two_rides = Request { ..at_noon, max_rides: 2 }
   for listed in [[Journey.starting_at(home).then(slow)][..], []] {
-    expect confirm(village(), two_rides, listed, 29) succeeds
-    expect confirm(village(), two_rides, listed, 30) fails :other_fastest
+    expect confirm(village(), two_rides, by_minutes(listed), 29) succeeds
+    expect confirm(village(), two_rides, by_minutes(listed), 30) fails :other_fastest
   }
 }

@@ -3,30 +3,53 @@ import ./front { Front }
 import ./journey { Journey }
 import ./network { Minutes }
 
+// A journey, and the time that it's judged by. That's its minutes, or with a deadline, how long
+// before the deadline it leaves.
+pub data Choice { journey: Journey, time: Minutes } where journey.minutes <= time
+
+pub fn Choice.is_as_good_as(self, other: Choice) -> Bool {
+  @journey.fare <= other.journey.fare
+    and @time <= other.time
+    and @journey.rides <= other.journey.rides
+}
+
+// A tie goes to the one that walks less, and then to the one that arrives first.
+pub fn Choice.can_replace(self, other: Choice) -> Bool {
+  wins_tie = (@journey.walking, @journey.minutes) <= (other.journey.walking, other.journey.minutes)
+  @is_as_good_as(other) and (wins_tie or not other.is_as_good_as(self))
+}
+
 // Here, less walking doesn't save a journey that's beaten on fare, time and changes.
-pub type Choices { pub readonly journeys: List<Journey> }
-  claim every i, one in @journeys {
-    every j, other in @journeys { i == j or not one.is_as_good_as(other) }
+pub type Choices { pub readonly all: List<Choice> }
+  claim every i, one in @all {
+    every j, other in @all { i == j or not one.is_as_good_as(other) }
   }
 
-// A journey over the limit beats nothing. Of those that tie on fare, time and changes, a front only
-// has one that walks least.
+pub fn Choices.new() -> Choices { Choices { all: [] } }
+
+// Judges each journey by its minutes. One that's over the limit beats nothing.
 pub fn Choices.within(found: Front, max_walking: Minutes) -> Choices {
-  claim every kept in result.journeys { found.journeys.has(kept) and kept.walking <= max_walking }
-  claim every one in found.journeys {
-    one.walking > max_walking or any kept in result.journeys { kept.is_as_good_as(one) }
+  claim every kept in result.all {
+    found.journeys.has(kept.journey)
+      and kept.journey.walking <= max_walking
+      and kept.time == kept.journey.minutes
   }
 
-  var choices = Choices { journeys: [] }
+  claim every one in found.journeys {
+    one.walking > max_walking
+      or any kept in result.all { kept.can_replace(Choice { journey: one, time: one.minutes }) }
+  }
+
+  var choices = Choices.new()
   for one in found.journeys {
-    if one.walking <= max_walking { choices.offer(one) }
+    if one.walking <= max_walking { choices.offer(Choice { journey: one, time: one.minutes }) }
   }
 
   choices
 }
 
-fn Choices.offer(edit self, offered: Journey) {
-  if @journeys.any(kept => kept.is_as_good_as(offered)) { return }
-  @journeys.retain(kept => not offered.is_as_good_as(kept))
-  @journeys.push(offered)
+pub fn Choices.offer(edit self, offered: Choice) {
+  if @all.any(kept => kept.can_replace(offered)) { return }
+  @all.retain(kept => not offered.can_replace(kept))
+  @all.push(offered)
 }

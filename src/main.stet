@@ -4,7 +4,7 @@ import cli
 import io
 import time
 import ./audit { Disagreement }
-import ./choices { Choices }
+import ./choices { Choice, Choices }
 import ./front { Front }
 import ./journey { Journey, Leg, Request }
 import ./menu { MenuSize }
@@ -18,14 +18,16 @@ import ./walk_limit
 // On any menu that the program writes, no journey is beaten, and each can really be made within the
 // limits on rides and walking.
 claim before report.menu_text(city, request, max_walking, listed, _, _) {
-  menu.none_is_beaten(listed)
-    and every one in listed { travel.is_allowed(city, request, max_walking, one.legs) }
+  menu.none_is_beaten(listed) and every one in listed {
+    travel.is_allowed(city, request, max_walking, one.journey.legs)
+  }
 }
 
 // **No journey walks more than the limit,** and its minutes on foot are those of its legs.
 claim before report.menu_text(_, request, max_walking, listed, _, _) {
   every one in listed {
-    one.walking <= max_walking and one.walking == travel.after_legs(request, one.legs).walking
+    one.journey.walking <= max_walking
+      and one.journey.walking == travel.after_legs(request, one.journey.legs).walking
   }
 }
 
@@ -43,7 +45,7 @@ claim before report.menu_text(city, request, max_walking, _, _, _) {
 // **No bargain within the limits is missed** by the journeys that the menu is chosen from.
 claim before report.menu_text(city, request, max_walking, listed, _, _) {
   any menu.choose(unbeaten, _, _) returned chosen {
-    chosen == listed and has_every_bargain(city, request, max_walking, unbeaten.journeys)
+    chosen == listed and has_every_bargain(city, request, max_walking, unbeaten.all)
   }
 }
 
@@ -51,14 +53,16 @@ claim before report.menu_text(city, request, max_walking, listed, _, _) {
 claim before report.menu_text(city, request, max_walking, listed, _, _) {
   every legs: List<Leg> {
     if travel.is_allowed(city, request, max_walking, legs) {
-      any one in listed { one.minutes <= travel.after_legs(request, legs).minutes }
+      any one in listed { one.time <= travel.after_legs(request, legs).minutes }
     }
   }
 }
 
 // Nor is a listed journey beaten by any other allowed way to make the trip.
 claim before report.menu_text(city, request, max_walking, listed, _, _) {
-  every one in listed { travel.is_unbeatable(city, request, max_walking, one) }
+  every one in listed {
+    travel.is_unbeatable(city, request, max_walking, one.journey)
+  }
 }
 
 // The menu is for the trip that was asked for.
@@ -74,7 +78,7 @@ claim before report.menu_text(city, request, max_walking, listed, left_out, _) {
           offered == found
             and limit == max_walking
             and menu.choose(unbeaten, options.spare, options.show) returned listed
-            and listed.size + left_out.count == unbeaten.journeys.size
+            and listed.size + left_out.count == unbeaten.all.size
         }
     }
   }
@@ -84,7 +88,7 @@ claim before report.menu_text(city, request, max_walking, listed, left_out, _) {
 claim before report.menu_text(city, request, max_walking, listed, _, _) {
   any cli.read<Command> returned :plan(_, _, options) {
     listed.size <= options.show and every one in listed {
-      travel.is_in_time(city, request, max_walking, one.minutes, options.spare)
+      travel.is_in_time(city, request, max_walking, one.time, options.spare)
     }
   }
 }
@@ -103,15 +107,15 @@ claim before report.menu_text(_, request, _, listed, _, _) {
 
 // The old module has priced and timed each journey just as it's listed.
 claim before report.menu_text(_, request, _, listed, _, _) {
-  every one in listed { audit.was_priced_alike(request, one) }
+  every one in listed { audit.was_priced_alike(request, one.journey) }
 }
 
 // **The fastest journey takes exactly as long as the old one,** plus the delay that the menu gives.
 // Without --walk there's no delay.
 claim before report.menu_text(_, request, _, listed, _, delay) {
   listed.size > 0
-    and (every one in listed { listed[0].minutes <= one.minutes })
-    and audit.old_fastest_took(request, listed[0].minutes - delay)
+    and (every one in listed { listed[0].time <= one.time })
+    and audit.old_fastest_took(request, listed[0].time - delay)
     and any cli.read<Command> returned :plan(_, _, options) {
       options.walk is not none or delay == 0
     }
@@ -173,16 +177,16 @@ spec fn has_every_bargain(
   city: Network,
   request: Request,
   max_walking: Int,
-  found: [Journey],
+  found: [Choice],
 ) -> Bool {
   (every one in found {
-    travel.is_allowed(city, request, max_walking, one.legs)
-      and travel.progress_of(one) == travel.after_legs(request, one.legs)
+    travel.is_allowed(city, request, max_walking, one.journey.legs)
+      and travel.cost_of(one) == travel.after_legs(request, one.journey.legs)
   })
     and every legs: List<Leg> {
       if travel.is_allowed(city, request, max_walking, legs) {
         any one in found {
-          travel.is_no_worse(travel.progress_of(one), travel.after_legs(request, legs))
+          travel.is_no_worse(travel.cost_of(one), travel.after_legs(request, legs))
         }
       }
     }
@@ -192,7 +196,7 @@ spec fn matches_every_rival(
   city: Network,
   request: Request,
   max_walking: Int,
-  listed: [Journey],
+  listed: [Choice],
   options: Options,
 ) -> Bool {
   every legs: List<Leg> {
@@ -276,7 +280,7 @@ fn plan(planner: OldPlanner, from: Str, to: Str, options: Options) -> Text {
   listed = menu.choose(unbeaten, options.spare, options.show)
   proof default_limit_is_right(city, request, found.journeys, max_walking)
   proof choices_are_unbeatable(city, request, max_walking, found, unbeaten)
-  proof menu_matches_every_rival(city, request, max_walking, unbeaten.journeys, listed, options)
+  proof menu_matches_every_rival(city, request, max_walking, unbeaten.all, listed, options)
 
   fewest_minutes = found.fewest_minutes()
   audit.confirm(planner, request, listed, fewest_minutes)
@@ -284,7 +288,7 @@ fn plan(planner: OldPlanner, from: Str, to: Str, options: Options) -> Text {
   if listed.is_empty() { fail NoJourney { max_rides: request.max_rides, max_walking } }
 
   left_out = menu.left_out(unbeaten, listed, options.spare, options.show)
-  report.menu_text(city, request, max_walking, listed, left_out, listed[0].minutes - fastest)
+  report.menu_text(city, request, max_walking, listed, left_out, listed[0].time - fastest)
 }
 
 fn stop_named(city: Network, name: Str) -> StopId {

@@ -1,6 +1,5 @@
 // Cuts the choices down to a short menu.
-import ./choices { Choices }
-import ./journey { Journey }
+import ./choices { Choice, Choices }
 import ./network { Minutes }
 import ./travel { Progress }
 
@@ -14,61 +13,65 @@ pub data LeftOut { count: Size, needs_spare: Bool, needs_places: Bool }
   where (count > 0) == (needs_spare or needs_places)
 
 // Against each of the others, every journey is cheaper, or faster, or has fewer changes.
-pub spec fn none_is_beaten(listed: [Journey]) -> Bool {
+pub spec fn none_is_beaten(listed: [Choice]) -> Bool {
   every i, one in listed {
     every j, other in listed {
       i == j
-        or one.fare < other.fare
-        or one.minutes < other.minutes
-        or one.changes() < other.changes()
+        or one.journey.fare < other.journey.fare
+        or one.time < other.time
+        or one.journey.changes() < other.journey.changes()
     }
   }
 }
 
 // It takes at most `spare` longer than the fastest that was found.
-pub spec fn is_in_time(one: Journey, found: [Journey], spare: Int) -> Bool {
-  every other in found { one.minutes <= other.minutes + spare }
+pub spec fn is_in_time(one: Choice, found: [Choice], spare: Int) -> Bool {
+  every other in found { one.time <= other.time + spare }
 }
 
 // Two places are enough to match a rival's fare, and three to match its changes. A menu with a
 // place to spare has one journey that matches it in every way.
-pub spec fn matches(listed: [Journey], places: Int, rival: Progress) -> Bool {
-  (places < 2 or any one in listed { one.fare <= rival.fare })
-    and (places < 3 or any one in listed { one.changes() <= max(rival.rides - 1, 0) })
+pub spec fn matches(listed: [Choice], places: Int, rival: Progress) -> Bool {
+  (places < 2 or any one in listed { one.journey.fare <= rival.fare })
+    and (places < 3 or any one in listed { one.journey.changes() <= max(rival.rides - 1, 0) })
     and (listed.size == places
-      or any one in listed { travel.is_no_worse(travel.progress_of(one), rival) })
+      or any one in listed { travel.is_no_worse(travel.cost_of(one), rival) })
 }
 
 // It's the fastest, the cheapest or the one with fewest changes, once any tie is broken.
-spec fn is_best_at_something(one: Journey, rivals: [Journey]) -> Bool {
-  (every rival in rivals { (one.minutes, one.fare) <= (rival.minutes, rival.fare) })
-    or (every rival in rivals { (one.fare, one.minutes) <= (rival.fare, rival.minutes) })
+spec fn is_best_at_something(one: Choice, rivals: [Choice]) -> Bool {
+  (every rival in rivals {
+    (one.time, one.journey.fare) <= (rival.time, rival.journey.fare)
+  })
     or (every rival in rivals {
-      (one.changes(), one.minutes) <= (rival.changes(), rival.minutes)
+      (one.journey.fare, one.time) <= (rival.journey.fare, rival.time)
+    })
+    or (every rival in rivals {
+      (one.journey.changes(), one.time) <= (rival.journey.changes(), rival.time)
     })
 }
 
 // A minute counts as 2 shillings.
-spec fn whole_cost(one: Journey) -> Int { one.fare + 2 * one.minutes }
+spec fn whole_cost(one: Choice) -> Int { one.journey.fare + 2 * one.time }
 
 // Returns up to `size` journeys, fastest first, that take at most `spare` longer than the fastest.
-pub fn choose(unbeaten: Choices, spare: Minutes, size: MenuSize) -> List<Journey> {
-  spec rivals = unbeaten.journeys.filter(one => is_in_time(one, unbeaten.journeys, spare))
+pub fn choose(unbeaten: Choices, spare: Minutes, size: MenuSize) -> List<Choice> {
+  spec rivals = unbeaten.all.filter(one => is_in_time(one, unbeaten.all, spare))
 
   claim result.size <= size, none_is_beaten(result)
-  claim every one in result { unbeaten.journeys.has(one) }
+  claim every one in result { unbeaten.all.has(one) }
 
   // Shortening the menu never loses the fastest journey.
-  claim every found in unbeaten.journeys {
-    any one in result { one.minutes <= found.minutes }
+  claim every found in unbeaten.all {
+    any one in result { one.time <= found.time }
   }
 
   // It keeps to the spare time, and is printed fastest first.
-  claim every one in result { is_in_time(one, unbeaten.journeys, spare) }
-  claim every i in 1..result.size { result[i - 1].minutes <= result[i].minutes }
+  claim every one in result { is_in_time(one, unbeaten.all, spare) }
+  claim every i in 1..result.size { result[i - 1].time <= result[i].time }
 
   // Within that time, the second place goes to the cheapest, and the third to the fewest changes.
-  claim every rival in rivals { matches(result, size, travel.progress_of(rival)) }
+  claim every rival in rivals { matches(result, size, travel.cost_of(rival)) }
 
   // A journey only loses its place on a full menu, and not to one that's just worse value.
   claim every rival in rivals { result.has(rival) or result.size == size }
@@ -78,42 +81,42 @@ pub fn choose(unbeaten: Choices, spare: Minutes, size: MenuSize) -> List<Journey
     }
   }
 
-  fastest = unbeaten.journeys.min_by(one => (one.minutes, one.fare)) else return []
-  in_time = unbeaten.journeys.filter(one => one.minutes - fastest.minutes <= spare)
+  fastest = unbeaten.all.min_by(one => (one.time, one.journey.fare)) else return []
+  in_time = unbeaten.all.filter(one => one.time - fastest.time <= spare)
   prove in_time == rivals
   ranked = by_merit(in_time, fastest)
   placed = ranked.first_items(size)
 
-  placed.sorted_by(one => (one.minutes, one.fare))
+  placed.sorted_by(one => (one.time, one.journey.fare))
 }
 
 // `listed` is the menu that was chosen with these limits, and can't be empty.
-pub fn left_out(unbeaten: Choices, listed: [Journey], spare: Minutes, size: MenuSize) -> LeftOut {
-  claim listed.size + result.count == unbeaten.journeys.size
+pub fn left_out(unbeaten: Choices, listed: [Choice], spare: Minutes, size: MenuSize) -> LeftOut {
+  claim listed.size + result.count == unbeaten.all.size
 
   fastest = listed[0]
   LeftOut {
-    count: unbeaten.journeys.size - listed.size,
-    needs_spare: unbeaten.journeys.any(one => one.minutes - fastest.minutes > spare),
-    needs_places: unbeaten.journeys.size > size,
+    count: unbeaten.all.size - listed.size,
+    needs_spare: unbeaten.all.any(one => one.time - fastest.time > spare),
+    needs_places: unbeaten.all.size > size,
   }
 }
 
 // Puts the fastest first, then the cheapest, then the one with fewest changes, and then the rest by
 // their value for money.
-fn by_merit(journeys: [Journey], fastest: Journey) -> List<Journey> {
+fn by_merit(journeys: [Choice], fastest: Choice) -> List<Choice> {
   proved require none_is_beaten(journeys), journeys.has(fastest)
   proved require every one in journeys {
-    (fastest.minutes, fastest.fare) <= (one.minutes, one.fare)
+    (fastest.time, fastest.journey.fare) <= (one.time, one.journey.fare)
   }
 
   claim is_permutation(result, journeys), result[0] == fastest
   claim any i in 0..min(2, result.size) {
-    every one in journeys { result[i].fare <= one.fare }
+    every one in journeys { result[i].journey.fare <= one.journey.fare }
   }
 
   claim any i in 0..min(3, result.size) {
-    every one in journeys { result[i].changes() <= one.changes() }
+    every one in journeys { result[i].journey.changes() <= one.journey.changes() }
   }
 
   claim every i, one in result {
@@ -121,14 +124,15 @@ fn by_merit(journeys: [Journey], fastest: Journey) -> List<Journey> {
       or every j in i..result.size { whole_cost(one) <= whole_cost(result[j]) }
   }
 
-  cheapest = journeys.min_by(one => (one.fare, one.minutes)) else panic("no journeys to rank")
-  simplest = journeys.min_by(one => (one.changes(), one.minutes)) else panic("no journeys to rank")
+  cheapest = journeys.min_by(one => (one.journey.fare, one.time)) else panic("no journeys to rank")
+  simplest =
+    journeys.min_by(one => (one.journey.changes(), one.time)) else panic("no journeys to rank")
   ranked = journeys.sorted_by(one => {
     (
       one != fastest,
       one != cheapest,
       one != simplest,
-      one.fare + one.minutes * shillings_per_minute,
+      one.journey.fare + one.time * shillings_per_minute,
     )
   })
 

@@ -1,4 +1,5 @@
 // Writes a menu for a traveler to read.
+import ./choices { Choice }
 import ./journey { Journey, Request }
 import ./menu { LeftOut }
 import ./network { Minutes, Network, minutes_per_day }
@@ -10,14 +11,14 @@ pub fn menu_text(
   city: Network,
   request: Request,
   max_walking: Minutes,
-  listed: [Journey],
+  listed: [Choice],
   left_out: LeftOut,
   delay: Minutes,
 ) -> Text {
   var text = "{trip_name(city, request)}, leaving at {clock_time(request.depart)}"
   text.add(", walking at most {max_walking} min")
   for at, one in listed {
-    text.add("\n\n{at + 1}. {summary(request, one, listed)}{timeline(city, request, one)}")
+    text.add("\n\n{at + 1}. {summary(request, one, listed)}{timeline(city, request, one.journey)}")
   }
 
   if left_out.count > 0 { text.add("\n\n{advice(left_out)}") }
@@ -38,7 +39,8 @@ pub fn trip_name(city: Network, request: Request) -> Text {
   "{city.stops[request.from].name} to {city.stops[request.to].name}"
 }
 
-fn summary(request: Request, one: Journey, listed: [Journey]) -> Text {
+fn summary(request: Request, choice: Choice, listed: [Choice]) -> Text {
+  one = choice.journey
   changes = if one.changes() == 0 {
     "no changes"
   } else {
@@ -50,13 +52,13 @@ fn summary(request: Request, one: Journey, listed: [Journey]) -> Text {
   totals = "KSh {one.fare}, {one.minutes} min, {changes}, {walking}, arriving at {arrival}"
 
   var merits = List<Text>()
-  if stands_out(one, listed, each => each.minutes) { merits.push("fastest") }
-  if stands_out(one, listed, each => each.fare) { merits.push("cheapest") }
-  if stands_out(one, listed, each => each.changes()) { merits.push("fewest changes") }
+  if stands_out(choice, listed, each => each.time) { merits.push("fastest") }
+  if stands_out(choice, listed, each => each.journey.fare) { merits.push("cheapest") }
+  if stands_out(choice, listed, each => each.journey.changes()) { merits.push("fewest changes") }
   if merits.is_empty() { totals } else { "{totals} ({merits.join(", ")})" }
 }
 
-fn stands_out(one: Journey, listed: [Journey], cost: fn(Journey) -> Int) -> Bool {
+fn stands_out(one: Choice, listed: [Choice], cost: fn(Choice) -> Int) -> Bool {
   listed.all(other => cost(one) <= cost(other)) and listed.any(other => cost(one) < cost(other))
 }
 

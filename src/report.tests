@@ -1,4 +1,5 @@
 import ./journey { Leg }
+import ./samples { by_minutes }
 import ./towns { home, market, office, school, village }
 
 test "a menu shows each wait, ride and walk, and what each journey is best at" {
@@ -9,9 +10,10 @@ test "a menu shows each wait, ride and walk, and what each journey is best at" {
     .then(Leg { route: "second", to: office, wait: 3, moving: 10, fare: 30 })
   patient = Journey.starting_at(home)
     .then(Leg { route: "slow", to: office, pause: 5, wait: 5, moving: 50, fare: 40 })
+  listed = by_minutes([quick, patient])
   left_out = LeftOut { count: 2, needs_spare: true, needs_places: true }
 
-  expect menu_text(village().network(), request, 15, [quick, patient], left_out, delay: 1) == """
+  expect menu_text(village().network(), request, 15, listed, left_out, delay: 1) == """
     Home to Office, leaving at 08:50, walking at most 15 min
 
     1. KSh 90, 29 min, 1 change, 4 min on foot, arriving at 09:19 (fastest)

@@ -1,5 +1,5 @@
 // Journeys for tests that only care about totals.
-import ./choices { Choices }
+import ./choices { Choice, Choices }
 import ./front { Front }
 import ./journey { Journey, Leg }
 
@@ -17,23 +17,32 @@ pub fn totals_with_walks(journeys: [Journey]) -> List<TotalsWithWalk> {
   journeys.map(one => ((Int(one.minutes), Int(one.fare), Int(one.rides)), Int(one.walking)))
 }
 
-// Offers a journey with each of these totals to an empty front. Each needs a ride.
-pub fn front_with_walks(offers: [TotalsWithWalk]) -> Front {
-  var kept = Front.new()
-  for ((minutes, fare, rides), walking) in offers {
-    var offered = Journey.starting_at(0)
-      .then(Leg { to: 1, moving: walking })
-      .then(Leg { route: "1", to: 1, moving: minutes - walking, fare: fare - rides + 1 })
-    for _ in 1..rides {
-      offered = offered.then(Leg { route: "1", to: 1, moving: 0, fare: 1 })
-    }
-
-    _ = kept.offer(offered)
+// It needs a ride.
+pub fn journey_with(wanted: TotalsWithWalk) -> Journey {
+  ((minutes, fare, rides), walking) = wanted
+  var made = Journey.starting_at(0)
+    .then(Leg { to: 1, moving: walking })
+    .then(Leg { route: "1", to: 1, moving: minutes - walking, fare: fare - rides + 1 })
+  for _ in 1..rides {
+    made = made.then(Leg { route: "1", to: 1, moving: 0, fare: 1 })
   }
 
+  made
+}
+
+// Offers a journey with each of these totals to an empty front.
+pub fn front_with_walks(offers: [TotalsWithWalk]) -> Front {
+  var kept = Front.new()
+  for offered in offers { _ = kept.offer(journey_with(offered)) }
   kept
 }
 
 pub fn front_of(offers: [Totals]) -> Front { front_with_walks(offers.map(one => (one, 0))) }
 
 pub fn choices_of(offers: [Totals]) -> Choices { Choices.within(front_of(offers), 0) }
+
+pub fn journeys_of(chosen: [Choice]) -> List<Journey> { chosen.map(one => one.journey) }
+
+pub fn by_minutes(journeys: [Journey]) -> List<Choice> {
+  journeys.map(one => Choice { journey: one, time: one.minutes })
+}

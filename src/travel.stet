@@ -1,5 +1,6 @@
 // Which journeys can be made, for the search's claims. This shares no code with the search, and
 // allows any pause at any stop, and any detour.
+import ./choices { Choice }
 import ./journey { Journey, Leg, Request }
 import ./network { Network, Ride, Walk }
 
@@ -14,6 +15,11 @@ pub spec fn progress_of(one: Journey) -> Progress {
     rides: one.rides,
     walking: one.walking,
   }
+}
+
+// What a journey costs on a menu, where it's judged by its time.
+pub spec fn cost_of(one: Choice) -> Progress {
+  Progress { ..progress_of(one.journey), minutes: one.time }
 }
 
 pub spec fn is_no_worse(one: Progress, other: Progress) -> Bool {

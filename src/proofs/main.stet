@@ -6,14 +6,14 @@ proof fn menu_matches_every_rival(
   city: Network,
   request: Request,
   max_walking: Int,
-  found: [Journey],
-  listed: [Journey],
+  found: [Choice],
+  listed: [Choice],
   options: Options,
 ) {
   require has_every_bargain(city, request, max_walking, found)
   require every one in found {
     if menu.is_in_time(one, found, options.spare) {
-      menu.matches(listed, options.show, travel.progress_of(one))
+      menu.matches(listed, options.show, travel.cost_of(one))
     }
   }
 
@@ -51,10 +51,15 @@ proof fn choices_are_unbeatable(
   unbeaten: Choices,
 ) {
   require is_whole_search(city, request, found.journeys)
-  require every kept in unbeaten.journeys { found.journeys.has(kept) }
-  require every one in found.journeys {
-    one.walking > max_walking or any kept in unbeaten.journeys { kept.is_as_good_as(one) }
+  require every kept in unbeaten.all {
+    found.journeys.has(kept.journey) and kept.time == kept.journey.minutes
   }
 
-  claim every one in unbeaten.journeys { travel.is_unbeatable(city, request, max_walking, one) }
+  require every one in found.journeys {
+    one.walking > max_walking or any kept in unbeaten.all { kept.journey.is_as_good_as(one) }
+  }
+
+  claim every one in unbeaten.all {
+    travel.is_unbeatable(city, request, max_walking, one.journey)
+  }
 }
