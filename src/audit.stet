@@ -4,6 +4,8 @@ import ./choices { Choice }
 import ./journey { Journey, Request }
 import ./network { Minutes }
 import ./old_planner { OldPlanner, OldPlanners, Quote, Step }
+import ./travel
+import ./trip { Trip }
 
 pub table Disagreement | message: LogLine {
   impossible_leg       | "the old planner says that a journey can't be made"
@@ -42,21 +44,26 @@ pub spec fn is_old_fastest(request: Request, fastest: Minutes?) -> Bool {
 }
 
 // The old search has no limit on walking, so `fastest` is the new search's best time without one.
-pub fn confirm(planner: OldPlanner, request: Request, choices: [Choice], fastest: Minutes?) {
+pub fn confirm(planner: OldPlanner, trip: Trip, choices: [Choice], fastest: Minutes?) {
   claim if succeeds {
-    every one in choices { was_priced_alike(request, one.journey) }
+    every one in choices {
+      was_priced_alike(travel.setting_out(trip, one.time), one.journey)
+    }
   }
 
-  claim if succeeds { is_old_fastest(request, fastest) }
+  claim if succeeds { is_old_fastest(trip.first_request(), fastest) }
 
   for choice in choices {
     listed = choice.journey
     steps = listed.legs.map(leg => Step { route: leg.route, to: leg.to, pause: leg.pause })
     ours = Quote { legs: listed.legs, minutes: listed.minutes, fare: listed.fare }
-    if quote(planner, request, steps) != ours { fail Disagreement.other_quote }
+    theirs = quote(planner, trip.request_for(choice.time), steps)
+    if theirs != ours { fail Disagreement.other_quote }
   }
 
-  if fastest != old_fastest_minutes(planner, request) { fail Disagreement.other_fastest }
+  if fastest != old_fastest_minutes(planner, trip.first_request()) {
+    fail Disagreement.other_fastest
+  }
 }
 
 fn old_fastest_minutes(planner: OldPlanner, request: Request) -> Minutes? {

@@ -1,6 +1,6 @@
 import ./network { MinuteOfDay, Minutes, Shillings, StopId }
 
-// What a traveler asks for.
+// What a search is asked for.
 pub data Request { from: StopId, to: StopId, depart: MinuteOfDay, max_rides: Size }
 
 pub data Leg {

@@ -5,75 +5,72 @@ import io
 import time
 import ./audit { Disagreement }
 import ./choices { Choice, Choices }
-import ./front { Front }
 import ./journey { Journey, Leg, Request }
 import ./menu { MenuSize }
 import ./network { MinuteOfDay, Minutes, Network, StopId }
 import ./old_planner { OldPlanner, OldPlanners }
 import ./report
 import ./search
-import ./travel
+import ./travel { Way }
+import ./trip { Trip }
 import ./walk_limit
 
-// On any menu that the program writes, no journey is beaten, and each can really be made within the
-// limits on rides and walking.
-claim before report.menu_text(city, request, max_walking, listed, _, _) {
-  menu.none_is_beaten(listed) and every one in listed {
-    travel.is_allowed(city, request, max_walking, one.journey.legs)
-  }
+// On any menu that the program writes, no journey is beaten, and each can really be made from its
+// own leaving time, within the limits on rides and walking and any deadline.
+claim before report.menu_text(city, trip, max_walking, listed, _, _) {
+  menu.none_is_beaten(listed)
+    and every one in listed { travel.is_genuine(city, trip, max_walking, one) }
 }
 
 // **No journey walks more than the limit,** and its minutes on foot are those of its legs.
-claim before report.menu_text(_, request, max_walking, listed, _, _) {
+claim before report.menu_text(_, trip, max_walking, listed, _, _) {
   every one in listed {
     one.journey.walking <= max_walking
-      and one.journey.walking == travel.after_legs(request, one.journey.legs).walking
+      and one.journey.walking == travel.after_way(trip, travel.way_of(one)).walking
   }
 }
 
 // That limit is --walk. Without it, it's 30 or the least that a fastest way walks, if that's more.
-claim before report.menu_text(city, request, max_walking, _, _, _) {
+claim before report.menu_text(city, trip, max_walking, _, _, _) {
   any cli.read<Command> returned :plan(_, _, options) {
     if options.walk is some(given) {
       max_walking == given
     } else {
-      is_default_limit(city, request, max_walking)
+      is_default_limit(city, trip.first_request(), max_walking)
     }
   }
 }
 
 // **No bargain within the limits is missed** by the journeys that the menu is chosen from.
-claim before report.menu_text(city, request, max_walking, listed, _, _) {
+claim before report.menu_text(city, trip, max_walking, listed, _, _) {
   any menu.choose(unbeaten, _, _) returned chosen {
-    chosen == listed and has_every_bargain(city, request, max_walking, unbeaten.all)
+    chosen == listed and travel.has_every_bargain(city, trip, max_walking, unbeaten.all)
   }
 }
 
-// No allowed way to make the trip is faster than all that are listed.
-claim before report.menu_text(city, request, max_walking, listed, _, _) {
-  every legs: List<Leg> {
-    if travel.is_allowed(city, request, max_walking, legs) {
-      any one in listed { one.time <= travel.after_legs(request, legs).minutes }
+// No way that suits is faster than all that are listed.
+claim before report.menu_text(city, trip, max_walking, listed, _, _) {
+  every way: Way {
+    if travel.suits(city, trip, max_walking, way) {
+      any one in listed { one.time <= way.time }
     }
   }
 }
 
-// Nor is a listed journey beaten by any other allowed way to make the trip.
-claim before report.menu_text(city, request, max_walking, listed, _, _) {
-  every one in listed {
-    travel.is_unbeatable(city, request, max_walking, one.journey)
-  }
+// Nor is a listed journey beaten by any other way that suits.
+claim before report.menu_text(city, trip, max_walking, listed, _, _) {
+  every one in listed { travel.is_unbeatable(city, trip, max_walking, one) }
 }
 
 // The menu is for the trip that was asked for.
-claim before report.menu_text(city, request, _, _, _, _) { was_requested(city, request) }
+claim before report.menu_text(city, trip, _, _, _, _) { was_requested(city, trip) }
 
 // It's the one that was chosen from that trip's search, and says how many it leaves out.
-claim before report.menu_text(city, request, max_walking, listed, left_out, _) {
+claim before report.menu_text(city, trip, max_walking, listed, left_out, _) {
   any cli.read<Command> returned :plan(_, _, options) {
     any search.unbeaten_journeys(searched, asked) returned found {
       searched == city
-        and asked == request
+        and asked == trip.first_request()
         and any Choices.within(offered, limit) returned unbeaten {
           offered == found
             and limit == max_walking
@@ -85,37 +82,39 @@ claim before report.menu_text(city, request, max_walking, listed, left_out, _) {
 }
 
 // It keeps to --show and --spare.
-claim before report.menu_text(city, request, max_walking, listed, _, _) {
+claim before report.menu_text(city, trip, max_walking, listed, _, _) {
   any cli.read<Command> returned :plan(_, _, options) {
     listed.size <= options.show and every one in listed {
-      travel.is_in_time(city, request, max_walking, one.time, options.spare)
+      travel.is_in_time(city, trip, max_walking, one.time, options.spare)
     }
   }
 }
 
-// It does as well as any allowed way to make the trip within --spare, as far as --show has room.
-claim before report.menu_text(city, request, max_walking, listed, _, _) {
+// It does as well as any way that suits and is within --spare, as far as --show has room.
+claim before report.menu_text(city, trip, max_walking, listed, _, _) {
   any cli.read<Command> returned :plan(_, _, options) {
-    matches_every_rival(city, request, max_walking, listed, options)
+    matches_every_rival(city, trip, max_walking, listed, options)
   }
 }
 
 // The old module has confirmed it.
-claim before report.menu_text(_, request, _, listed, _, _) {
-  audit.confirm(_, request, listed, _) returned _
+claim before report.menu_text(_, trip, _, listed, _, _) {
+  audit.confirm(_, trip, listed, _) returned _
 }
 
-// The old module has priced and timed each journey just as it's listed.
-claim before report.menu_text(_, request, _, listed, _, _) {
-  every one in listed { audit.was_priced_alike(request, one.journey) }
+// The old module has priced and timed each journey just as it's listed, from its own leaving time.
+claim before report.menu_text(_, trip, _, listed, _, _) {
+  every one in listed {
+    audit.was_priced_alike(travel.setting_out(trip, one.time), one.journey)
+  }
 }
 
 // **The fastest journey takes exactly as long as the old one,** plus the delay that the menu gives.
 // Without --walk there's no delay.
-claim before report.menu_text(_, request, _, listed, _, delay) {
+claim before report.menu_text(_, trip, _, listed, _, delay) {
   listed.size > 0
     and (every one in listed { listed[0].time <= one.time })
-    and audit.old_fastest_took(request, listed[0].time - delay)
+    and audit.old_fastest_took(trip.first_request(), listed[0].time - delay)
     and any cli.read<Command> returned :plan(_, _, options) {
       options.walk is not none or delay == 0
     }
@@ -131,17 +130,20 @@ claim never uses Stdout except [Console.print, cli.read, cli.report]
 // It only says that there's no journey if there's none within the limits that it names. It names
 // --walk if more walking would help, and otherwise the old search found none either.
 claim before no_journey_message(named) {
-  any search.unbeaten_journeys(city, request) returned _ {
-    was_requested(city, request)
-      and named.max_rides == request.max_rides
-      and if named.max_walking is some(limit) {
-        (any cli.read<Command> returned :plan(_, _, options) { options.walk == limit })
-          and (any legs: List<Leg> { travel.answers(city, request, legs) })
-          and every legs: List<Leg> { not travel.is_allowed(city, request, limit, legs) }
-      } else {
-        OldPlanners.fastest(_, request) returned none
-          and every legs: List<Leg> { not travel.answers(city, request, legs) }
-      }
+  any audit.confirm(_, trip, _, _) returned _ {
+    any OldPlanners.network returned city {
+      request = trip.first_request()
+      was_requested(city, trip)
+        and named.max_rides == request.max_rides
+        and if named.max_walking is some(limit) {
+          (any cli.read<Command> returned :plan(_, _, options) { options.walk == limit })
+            and (any legs: List<Leg> { travel.answers(city, request, legs) })
+            and every legs: List<Leg> { not travel.is_allowed(city, request, limit, legs) }
+        } else {
+          OldPlanners.fastest(_, request) returned none
+            and every legs: List<Leg> { not travel.answers(city, request, legs) }
+        }
+    }
   }
 }
 
@@ -151,12 +153,13 @@ claim before io.report(code, _) { code != 1 or no_journey_message returned _ }
 claim never uses OldPlanners.for_town
 
 // The network is the old module's, and the stops, limit on rides and time are the command line's.
-spec fn was_requested(city: Network, request: Request) -> Bool {
+spec fn was_requested(city: Network, trip: Trip) -> Bool {
   OldPlanners.network returned city and any cli.read<Command> returned :plan(from, to, options) {
-    city.is_named(request.from, from)
-      and city.is_named(request.to, to)
-      and request.max_rides == options.rides
-      and if options.at is some(at) { request.depart == at.hour * 60 + at.minute }
+    city.is_named(trip.from, from)
+      and city.is_named(trip.to, to)
+      and trip.max_rides == options.rides
+      and trip.timing is :leave_at(depart)
+      and if options.at is some(at) { depart == at.hour * 60 + at.minute }
   }
 }
 
@@ -172,38 +175,17 @@ spec fn is_default_limit(city: Network, request: Request, max_walking: Int) -> B
     })
 }
 
-// These journeys are all allowed, and for any allowed way, one of them is no worse.
-spec fn has_every_bargain(
-  city: Network,
-  request: Request,
-  max_walking: Int,
-  found: [Choice],
-) -> Bool {
-  (every one in found {
-    travel.is_allowed(city, request, max_walking, one.journey.legs)
-      and travel.cost_of(one) == travel.after_legs(request, one.journey.legs)
-  })
-    and every legs: List<Leg> {
-      if travel.is_allowed(city, request, max_walking, legs) {
-        any one in found {
-          travel.is_no_worse(travel.cost_of(one), travel.after_legs(request, legs))
-        }
-      }
-    }
-}
-
 spec fn matches_every_rival(
   city: Network,
-  request: Request,
+  trip: Trip,
   max_walking: Int,
   listed: [Choice],
   options: Options,
 ) -> Bool {
-  every legs: List<Leg> {
-    rival = travel.after_legs(request, legs)
-    if travel.is_allowed(city, request, max_walking, legs)
-        and travel.is_in_time(city, request, max_walking, rival.minutes, options.spare) {
-      menu.matches(listed, options.show, rival)
+  every way: Way {
+    if travel.suits(city, trip, max_walking, way)
+        and travel.is_in_time(city, trip, max_walking, way.time, options.spare) {
+      menu.matches(listed, options.show, travel.cost_of_way(trip, way))
     }
   }
 }
@@ -267,28 +249,28 @@ fn run(command: Command) -> Text {
 
 fn plan(planner: OldPlanner, from: Str, to: Str, options: Options) -> Text {
   city = planner.network()
-  request = Request {
+  trip = Trip {
     from: stop_named(city, from),
     to: stop_named(city, to),
-    depart: departure(options.at),
+    timing: :leave_at(departure(options.at)),
     max_rides: options.rides,
   }
 
-  found = search.unbeaten_journeys(city, request)
+  found = search.unbeaten_journeys(city, trip.first_request())
   max_walking = options.walk else walk_limit.by_default(found)
   unbeaten = Choices.within(found, max_walking)
   listed = menu.choose(unbeaten, options.spare, options.show)
-  proof default_limit_is_right(city, request, found.journeys, max_walking)
-  proof choices_are_unbeatable(city, request, max_walking, found, unbeaten)
-  proof menu_matches_every_rival(city, request, max_walking, unbeaten.all, listed, options)
+  proof default_limit_is_right(city, trip.first_request(), found.journeys, max_walking)
+  proof choices_are_unbeatable(city, trip, max_walking, unbeaten)
+  proof menu_matches_every_rival(city, trip, max_walking, unbeaten.all, listed, options)
 
   fewest_minutes = found.fewest_minutes()
-  audit.confirm(planner, request, listed, fewest_minutes)
-  fastest = fewest_minutes else fail NoJourney { max_rides: request.max_rides, max_walking: none }
-  if listed.is_empty() { fail NoJourney { max_rides: request.max_rides, max_walking } }
+  audit.confirm(planner, trip, listed, fewest_minutes)
+  fastest = fewest_minutes else fail NoJourney { max_rides: trip.max_rides, max_walking: none }
+  if listed.is_empty() { fail NoJourney { max_rides: trip.max_rides, max_walking } }
 
   left_out = menu.left_out(unbeaten, listed, options.spare, options.show)
-  report.menu_text(city, request, max_walking, listed, left_out, listed[0].time - fastest)
+  report.menu_text(city, trip, max_walking, listed, left_out, listed[0].time - fastest)
 }
 
 fn stop_named(city: Network, name: Str) -> StopId {

@@ -3,21 +3,23 @@ import ./choices { Choice }
 import ./journey { Journey, Request }
 import ./menu { LeftOut }
 import ./network { Minutes, Network, minutes_per_day }
+import ./trip { Trip }
 
 const action_width = 38
 
 // `delay` is how much later the limit on walking makes the fastest journey arrive.
 pub fn menu_text(
   city: Network,
-  request: Request,
+  trip: Trip,
   max_walking: Minutes,
   listed: [Choice],
   left_out: LeftOut,
   delay: Minutes,
 ) -> Text {
-  var text = "{trip_name(city, request)}, leaving at {clock_time(request.depart)}"
+  var text = "{trip_name(city, trip)}, leaving at {clock_time(trip.first_request().depart)}"
   text.add(", walking at most {max_walking} min")
   for at, one in listed {
+    request = trip.request_for(one.time)
     text.add("\n\n{at + 1}. {summary(request, one, listed)}{timeline(city, request, one.journey)}")
   }
 
@@ -35,8 +37,8 @@ fn advice(left_out: LeftOut) -> Text {
   "Raise {options.join(" and ")} to see {more}."
 }
 
-pub fn trip_name(city: Network, request: Request) -> Text {
-  "{city.stops[request.from].name} to {city.stops[request.to].name}"
+pub fn trip_name(city: Network, trip: Trip) -> Text {
+  "{city.stops[trip.from].name} to {city.stops[trip.to].name}"
 }
 
 fn summary(request: Request, choice: Choice, listed: [Choice]) -> Text {

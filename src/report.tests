@@ -3,7 +3,7 @@ import ./samples { by_minutes }
 import ./towns { home, market, office, school, village }
 
 test "a menu shows each wait, ride and walk, and what each journey is best at" {
-  request = Request { from: home, to: office, depart: 8 * 60 + 50, max_rides: 2 }
+  trip = Trip { from: home, to: office, timing: :leave_at(8 * 60 + 50), max_rides: 2 }
   quick = Journey.starting_at(home)
     .then(Leg { route: "first", to: market, wait: 2, moving: 10, fare: 60 })
     .then(Leg { to: school, moving: 4 })
@@ -13,7 +13,7 @@ test "a menu shows each wait, ride and walk, and what each journey is best at" {
   listed = by_minutes([quick, patient])
   left_out = LeftOut { count: 2, needs_spare: true, needs_places: true }
 
-  expect menu_text(village().network(), request, 15, listed, left_out, delay: 1) == """
+  expect menu_text(village().network(), trip, 15, listed, left_out, delay: 1) == """
     Home to Office, leaving at 08:50, walking at most 15 min
 
     1. KSh 90, 29 min, 1 change, 4 min on foot, arriving at 09:19 (fastest)

@@ -1,7 +1,8 @@
 // Journeys for tests that only care about totals.
 import ./choices { Choice, Choices }
 import ./front { Front }
-import ./journey { Journey, Leg }
+import ./journey { Journey, Leg, Request }
+import ./trip { Timing, Trip }
 
 // A journey's minutes, fare and rides.
 pub type Totals = (Int, Int, Int)
@@ -45,4 +46,9 @@ pub fn journeys_of(chosen: [Choice]) -> List<Journey> { chosen.map(one => one.jo
 
 pub fn by_minutes(journeys: [Journey]) -> List<Choice> {
   journeys.map(one => Choice { journey: one, time: one.minutes })
+}
+
+pub fn trip_of(request: Request) -> Trip {
+  timing = Timing.leave_at(request.depart)
+  Trip { from: request.from, to: request.to, timing, max_rides: request.max_rides }
 }

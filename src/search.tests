@@ -3,7 +3,7 @@ import ./audit
 import ./choices { Choices }
 import ./model
 import ./old_planner { OldPlanner }
-import ./samples { Totals, by_minutes, journeys_of, totals, totals_with_walks }
+import ./samples { Totals, by_minutes, journeys_of, totals, totals_with_walks, trip_of }
 import ./towns { home, island, market, office, random_town, school, village }
 
 const commute = Request { from: home, to: office, depart: 12 * 60, max_rides: 3 }
@@ -12,7 +12,7 @@ const commute = Request { from: home, to: office, depart: 12 * 60, max_rides: 3 
 fn found(request: Request, max_walking: Minutes = 30) -> List<Totals> {
   planner = village()
   front = unbeaten_journeys(planner.network(), request)
-  audit.confirm(planner, request, by_minutes(front.journeys), front.fewest_minutes())
+  audit.confirm(planner, trip_of(request), by_minutes(front.journeys), front.fewest_minutes())
   totals(journeys_of(Choices.within(front, max_walking).all)).sorted()
 }
 
@@ -65,12 +65,8 @@ fn check_random_trip(edit rng: random.Rng) {
 
   planner = OldPlanner.for_town(town)
   front = unbeaten_journeys(planner.network(), request)
-  expect audit.confirm(
-    planner,
-    request,
-    by_minutes(front.journeys),
-    front.fewest_minutes(),
-  ) succeeds
+  choices = by_minutes(front.journeys)
+  expect audit.confirm(planner, trip_of(request), choices, front.fewest_minutes()) succeeds
 
   ways = model.arrivals(town, request, horizon: 80)
   for max_walking in [0, rng.below(8), rng.below(25), 80] {

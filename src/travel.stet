@@ -2,7 +2,8 @@
 // allows any pause at any stop, and any detour.
 import ./choices { Choice }
 import ./journey { Journey, Leg, Request }
-import ./network { Network, Ride, Walk }
+import ./network { Minutes, Network, Ride, Walk }
+import ./trip { Trip }
 
 // Where a traveler has got to, and what that has cost.
 pub spec data Progress { stop: Int, fare: Int, minutes: Int, rides: Int, walking: Int }
@@ -90,36 +91,101 @@ pub spec fn is_allowed(city: Network, request: Request, max_walking: Int, legs: 
   answers(city, request, legs) and after_legs(request, legs).walking <= max_walking
 }
 
-// A journey of this many minutes takes at most `spare` longer than any allowed way.
-pub spec fn is_in_time(
-  city: Network,
-  request: Request,
-  max_walking: Int,
-  minutes: Int,
-  spare: Int,
-) -> Bool {
-  every legs: List<Leg> {
-    if is_allowed(city, request, max_walking, legs) {
-      minutes <= after_legs(request, legs).minutes + spare
-    }
-  }
-}
-
-// Any allowed way that's no worse than this journey only ties with it, and walks no less.
-pub spec fn is_unbeatable(city: Network, request: Request, max_walking: Int, one: Journey) -> Bool {
-  every legs: List<Leg> {
-    rival = after_legs(request, legs)
-    if is_allowed(city, request, max_walking, legs) and is_no_worse(rival, progress_of(one)) {
-      can_replace(progress_of(one), rival)
-    }
-  }
-}
-
 // No way to make the trip is faster than these legs, however much it walks.
 pub spec fn is_fastest(city: Network, request: Request, legs: [Leg]) -> Bool {
   answers(city, request, legs) and every other: List<Leg> {
     if answers(city, request, other) {
       after_legs(request, legs).minutes <= after_legs(request, other).minutes
     }
+  }
+}
+
+// Some legs, and the time that they're judged by. With a deadline, they leave that long before it.
+pub data Way { legs: List<Leg>, time: Minutes }
+
+pub spec fn way_of(one: Choice) -> Way { Way { legs: one.journey.legs, time: one.time } }
+
+pub spec fn setting_out(trip: Trip, time: Int) -> Request {
+  depart = match trip.timing {
+    :leave_at(clock) => clock
+    :arrive_by(deadline) | :between(_, deadline) => (deadline - time).floor_mod(1440)
+  }
+
+  Request { from: trip.from, to: trip.to, depart, max_rides: trip.max_rides }
+}
+
+// What the legs themselves come to.
+pub spec fn after_way(trip: Trip, way: Way) -> Progress {
+  after_legs(setting_out(trip, way.time), way.legs)
+}
+
+pub spec fn cost_of_way(trip: Trip, way: Way) -> Progress {
+  Progress { ..after_way(trip, way), minutes: way.time }
+}
+
+// It arrives by any deadline, and doesn't leave too early. A deadline that's earlier on the clock
+// than the earliest start is on the next day.
+pub spec fn is_punctual(trip: Trip, way: Way) -> Bool {
+  minutes = after_way(trip, way).minutes
+  match trip.timing {
+    :leave_at(_) => minutes == way.time
+    :arrive_by(_) => minutes <= way.time
+    :between(earliest, deadline) => minutes <= way.time
+      and earliest + way.time <= deadline + if deadline < earliest { 1440 } else { 0 }
+  }
+}
+
+// It can be made from its own leaving time, and keeps to all of the traveler's limits.
+pub spec fn suits(city: Network, trip: Trip, max_walking: Int, way: Way) -> Bool {
+  is_allowed(city, setting_out(trip, way.time), max_walking, way.legs) and is_punctual(trip, way)
+}
+
+// This time is at most `spare` longer than that of any way that suits.
+pub spec fn is_in_time(city: Network, trip: Trip, max_walking: Int, time: Int, spare: Int) -> Bool {
+  every way: Way {
+    if suits(city, trip, max_walking, way) { time <= way.time + spare }
+  }
+}
+
+// It walks less than the way does, or as much and arrives no later.
+pub spec fn wins_tie(trip: Trip, one: Choice, way: Way) -> Bool {
+  rival = after_way(trip, way)
+  (one.journey.walking, one.journey.minutes) <= (rival.walking, rival.minutes)
+}
+
+// Any way that suits, and is no worse than this choice, only ties with it and loses the tie.
+pub spec fn is_unbeatable(city: Network, trip: Trip, max_walking: Int, one: Choice) -> Bool {
+  every way: Way {
+    rival = cost_of_way(trip, way)
+    if suits(city, trip, max_walking, way) and is_no_worse(rival, cost_of(one)) {
+      is_no_worse(cost_of(one), rival) and wins_tie(trip, one, way)
+    }
+  }
+}
+
+// It suits the trip, and its totals are those that its legs come to.
+pub spec fn is_genuine(city: Network, trip: Trip, max_walking: Int, one: Choice) -> Bool {
+  suits(city, trip, max_walking, way_of(one))
+    and progress_of(one.journey) == after_way(trip, way_of(one))
+}
+
+// One of the choices beats the way, or ties with it and wins the tie.
+pub spec fn makes_needless(trip: Trip, choices: [Choice], way: Way) -> Bool {
+  rival = cost_of_way(trip, way)
+  any one in choices {
+    is_no_worse(cost_of(one), rival)
+      and (wins_tie(trip, one, way) or not is_no_worse(rival, cost_of(one)))
+  }
+}
+
+// These choices are all genuine, and no other way that suits is needed beside them.
+pub spec fn has_every_bargain(
+  city: Network,
+  trip: Trip,
+  max_walking: Int,
+  choices: [Choice],
+) -> Bool {
+  (every one in choices { is_genuine(city, trip, max_walking, one) }) and every way: Way {
+    if suits(city, trip, max_walking, way) { makes_needless(trip, choices, way) }
   }
 }

@@ -4,20 +4,20 @@ part of main
 // consider.
 proof fn menu_matches_every_rival(
   city: Network,
-  request: Request,
+  trip: Trip,
   max_walking: Int,
   found: [Choice],
   listed: [Choice],
   options: Options,
 ) {
-  require has_every_bargain(city, request, max_walking, found)
+  require travel.has_every_bargain(city, trip, max_walking, found)
   require every one in found {
     if menu.is_in_time(one, found, options.spare) {
       menu.matches(listed, options.show, travel.cost_of(one))
     }
   }
 
-  claim matches_every_rival(city, request, max_walking, listed, options)
+  claim matches_every_rival(city, trip, max_walking, listed, options)
 }
 
 // These journeys can all be made, and one of them can replace any way to make the trip.
@@ -41,25 +41,9 @@ proof fn default_limit_is_right(city: Network, request: Request, found: [Journey
   claim if walk_limit.is_set_by_fastest(found, limit) { is_default_limit(city, request, limit) }
 }
 
-// A rival that's no worse than a choice is replaced by a journey that was found, which can only be
-// that same choice.
-proof fn choices_are_unbeatable(
-  city: Network,
-  request: Request,
-  max_walking: Int,
-  found: Front,
-  unbeaten: Choices,
-) {
-  require is_whole_search(city, request, found.journeys)
-  require every kept in unbeaten.all {
-    found.journeys.has(kept.journey) and kept.time == kept.journey.minutes
-  }
-
-  require every one in found.journeys {
-    one.walking > max_walking or any kept in unbeaten.all { kept.journey.is_as_good_as(one) }
-  }
-
-  claim every one in unbeaten.all {
-    travel.is_unbeatable(city, request, max_walking, one.journey)
-  }
+// A rival that's no worse than a choice is made needless by one, which can only be that same
+// choice.
+proof fn choices_are_unbeatable(city: Network, trip: Trip, max_walking: Int, unbeaten: Choices) {
+  require travel.has_every_bargain(city, trip, max_walking, unbeaten.all)
+  claim every one in unbeaten.all { travel.is_unbeatable(city, trip, max_walking, one) }
 }
