@@ -43,6 +43,35 @@ pub fn unbeaten(all_ways: [TotalsWithWalk], max_walking: Int) -> List<TotalsWith
   best
 }
 
+// A way's totals, with the time from leaving until a deadline in place of its minutes. Then come
+// its minutes on foot, and its own minutes.
+pub type Outcome = (Totals, Int, Int)
+
+// Tries leaving at each minute, up to `horizon` minutes before the deadline.
+pub fn ways_by(town: Town, request: Request, deadline: Int, horizon: Int) -> List<Outcome> {
+  var ways = List<Outcome>()
+  for time in 0..=horizon {
+    leaving = Request { ..request, depart: (deadline - time).floor_mod(24 * 60) }
+    for ((minutes, fare, rides), walked) in arrivals(town, leaving, horizon: time) {
+      ways.push(((time, fare, rides), walked, minutes))
+    }
+  }
+
+  ways
+}
+
+// Returns the unbeaten ways within the limit, in order. Of those that tie, it has one that walks
+// least, and of those, the first to arrive.
+pub fn unbeaten_by(all_ways: [Outcome], max_walking: Int) -> List<Outcome> {
+  // A way sorts after any that beats it, or wins a tie with it.
+  var best = List<Outcome>()
+  for one in all_ways.filter(one => one.1 <= max_walking).sorted() {
+    if not best.any(other => other.0 == one.0 or beats(other.0, one.0)) { best.push(one) }
+  }
+
+  best
+}
+
 // Returns where each step leads, and what it adds to the totals.
 fn steps_from(town: Town, from: StopId, now: Int) -> List<(StopId, Totals)> {
   var steps = List<(StopId, Totals)>()

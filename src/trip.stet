@@ -1,5 +1,4 @@
-// What a traveler asks for. With a deadline, that's a request for each minute that they could
-// leave.
+// What a traveler asks for. With a deadline, each leaving time is a request of its own.
 import ./journey { Request }
 import ./network { MinuteOfDay, Minutes, StopId, minutes_per_day }
 
@@ -11,6 +10,12 @@ pub type Timing =
 pub data Trip { from: StopId, to: StopId, timing: Timing, max_rides: Size }
 
 pub fn Trip.has_deadline(self) -> Bool { @timing is not :leave_at(_) }
+
+// Returns the minutes from the earliest start to the deadline, if the trip has both.
+pub fn Trip.time_available(self) -> Minutes? {
+  :between(earliest, deadline) = @timing else return none
+  (deadline - earliest).floor_mod(minutes_per_day)
+}
 
 // Leaves as early as the traveler can. With just a deadline, that's a whole number of days before.
 pub fn Trip.first_request(self) -> Request {
