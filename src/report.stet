@@ -3,11 +3,11 @@ import ./choices { Choice }
 import ./journey { Journey, Request }
 import ./menu { LeftOut }
 import ./network { Minutes, Network, minutes_per_day }
-import ./trip { Trip }
+import ./trip { Timing, Trip }
 
 const action_width = 38
 
-// `delay` is how much later the limit on walking makes the fastest journey arrive.
+// `delay` is how much the limit on walking adds to the first journey's time.
 pub fn menu_text(
   city: Network,
   trip: Trip,
@@ -16,17 +16,31 @@ pub fn menu_text(
   left_out: LeftOut,
   delay: Minutes,
 ) -> Text {
-  var text = "{trip_name(city, trip)}, leaving at {clock_time(trip.first_request().depart)}"
-  text.add(", walking at most {max_walking} min")
+  var text =
+    "{trip_name(city, trip)}, {timing_text(trip.timing)}, walking at most {max_walking} min"
   for at, one in listed {
-    request = trip.request_for(one.time)
-    text.add("\n\n{at + 1}. {summary(request, one, listed)}{timeline(city, request, one.journey)}")
+    legs = timeline(city, trip.request_for(one.time), one.journey)
+    text.add("\n\n{at + 1}. {summary(trip, one, listed)}{legs}")
   }
 
   if left_out.count > 0 { text.add("\n\n{advice(left_out)}") }
-  if delay > 0 { text.add("\n\nRaise --walk to arrive {delay} min sooner.") }
+  if delay > 0 {
+    gain = if trip.has_deadline() { "leave {delay} min later" } else { "arrive {delay} min sooner" }
+    text.add("\n\nRaise --walk to {gain}.")
+  }
 
   text
+}
+
+fn timing_text(timing: Timing) -> Text {
+  match timing {
+    :leave_at(clock) => "leaving at {clock_time(clock)}"
+    :arrive_by(deadline) => "arriving by {clock_time(deadline)}"
+    :between(earliest, deadline) => {
+      day = if deadline < earliest { " the next day" } else { "" }
+      "leaving at {clock_time(earliest)} or later, arriving by {clock_time(deadline)}{day}"
+    }
+  }
 }
 
 fn advice(left_out: LeftOut) -> Text {
@@ -41,7 +55,7 @@ pub fn trip_name(city: Network, trip: Trip) -> Text {
   "{city.stops[trip.from].name} to {city.stops[trip.to].name}"
 }
 
-fn summary(request: Request, choice: Choice, listed: [Choice]) -> Text {
+fn summary(trip: Trip, choice: Choice, listed: [Choice]) -> Text {
   one = choice.journey
   changes = if one.changes() == 0 {
     "no changes"
@@ -50,11 +64,14 @@ fn summary(request: Request, choice: Choice, listed: [Choice]) -> Text {
   }
 
   walking = if one.walking == 0 { "no walking" } else { "{one.walking} min on foot" }
-  arrival = clock_time(request.depart + one.minutes)
-  totals = "KSh {one.fare}, {one.minutes} min, {changes}, {walking}, arriving at {arrival}"
+  depart = trip.request_for(choice.time).depart
+  leaving = if trip.has_deadline() { "leaving at {clock_time(depart)}, " } else { "" }
+  times = "{leaving}arriving at {clock_time(depart + one.minutes)}"
+  totals = "KSh {one.fare}, {one.minutes} min, {changes}, {walking}, {times}"
 
+  best_time = if trip.has_deadline() { "leaves latest" } else { "fastest" }
   var merits = List<Text>()
-  if stands_out(choice, listed, each => each.time) { merits.push("fastest") }
+  if stands_out(choice, listed, each => each.time) { merits.push(best_time) }
   if stands_out(choice, listed, each => each.journey.fare) { merits.push("cheapest") }
   if stands_out(choice, listed, each => each.journey.changes()) { merits.push("fewest changes") }
   if merits.is_empty() { totals } else { "{totals} ({merits.join(", ")})" }

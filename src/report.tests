@@ -33,6 +33,36 @@ test "a menu shows each wait, ride and walk, and what each journey is best at" {
     """
 }
 
+test "with a deadline, each journey has its own leaving time, which may be the day before" {
+  trip = Trip { from: home, to: market, timing: :arrive_by(10), max_rides: 2 }
+  ride = Leg { route: "first", to: market, wait: 2, moving: 10, fare: 60 }
+  listed = [
+    Choice { journey: Journey.starting_at(home).then(ride), time: 12 },
+    Choice { journey: Journey.starting_at(home).then(Leg { ..ride, fare: 30 }), time: 40 },
+  ]
+
+  left_out = LeftOut { count: 0, needs_spare: false, needs_places: false }
+  expect menu_text(village().network(), trip, 0, listed, left_out, delay: 3) == """
+    Home to Market, arriving by 00:10, walking at most 0 min
+
+    1. KSh 60, 12 min, no changes, no walking, leaving at 23:58, arriving at 00:10 (leaves latest)
+       23:58  Wait for route first                    2 min
+       00:00  Ride route first to Market             10 min  KSh 60
+
+    2. KSh 30, 12 min, no changes, no walking, leaving at 23:30, arriving at 23:42 (cheapest)
+       23:30  Wait for route first                    2 min
+       23:32  Ride route first to Market             10 min  KSh 30
+
+    Raise --walk to leave 3 min later.
+    """
+}
+
+test timing_text {
+  :between(59, 60) => "leaving at 00:59 or later, arriving by 01:00"
+  :between(60, 60) => "leaving at 01:00 or later, arriving by 01:00"
+  :between(61, 60) => "leaving at 01:01 or later, arriving by 01:00 the next day"
+}
+
 test clock_time {
   0    => "00:00"
   1439 => "23:59"
