@@ -12,6 +12,10 @@ pub fn Front.new() -> Front { Front { journeys: [] } }
 
 pub fn Front.fewest_minutes(self) -> Minutes? { @journeys.map(one => one.minutes).min() }
 
+pub fn Front.fewest_minutes_within(self, max_walking: Minutes) -> Minutes? {
+  @journeys.filter(one => one.walking <= max_walking).map(one => one.minutes).min()
+}
+
 // Keeps a journey unless another can replace it, and returns whether it did.
 pub fn Front.offer(edit self, offered: Journey) -> Bool {
   claim any kept in @journeys { kept.can_replace(offered) }

@@ -2,9 +2,11 @@ part proofs/main
 
 import cli
 import io
+import system
 import time
 import ./audit { Disagreement }
 import ./choices { Choice, Choices }
+import ./deadline
 import ./journey { Journey, Leg, Request }
 import ./menu { MenuSize }
 import ./network { MinuteOfDay, Minutes, Network, StopId }
@@ -12,7 +14,7 @@ import ./old_planner { OldPlanner, OldPlanners }
 import ./report
 import ./search
 import ./travel { Way }
-import ./trip { Trip }
+import ./trip { Timing, Trip }
 import ./walk_limit
 
 // On any menu that the program writes, no journey is beaten, and each can really be made from its
@@ -32,13 +34,7 @@ claim before report.menu_text(_, trip, max_walking, listed, _, _) {
 
 // That limit is --walk. Without it, it's 30 or the least that a fastest way walks, if that's more.
 claim before report.menu_text(city, trip, max_walking, _, _, _) {
-  any cli.read<Command> returned :plan(_, _, options) {
-    if options.walk is some(given) {
-      max_walking == given
-    } else {
-      is_default_limit(city, trip.first_request(), max_walking)
-    }
-  }
+  is_limit_in_force(city, trip, max_walking)
 }
 
 // **No bargain within the limits is missed** by the journeys that the menu is chosen from.
@@ -68,15 +64,10 @@ claim before report.menu_text(city, trip, _, _, _, _) { was_requested(city, trip
 // It's the one that was chosen from that trip's search, and says how many it leaves out.
 claim before report.menu_text(city, trip, max_walking, listed, left_out, _) {
   any cli.read<Command> returned :plan(_, _, options) {
-    any search.unbeaten_journeys(searched, asked) returned found {
-      searched == city
-        and asked == trip.first_request()
-        and any Choices.within(offered, limit) returned unbeaten {
-          offered == found
-            and limit == max_walking
-            and menu.choose(unbeaten, options.spare, options.show) returned listed
-            and listed.size + left_out.count == unbeaten.all.size
-        }
+    any menu.choose(unbeaten, spare, show) returned chosen {
+      (chosen, spare, show) == (listed, options.spare, options.show)
+        and were_searched_for(city, trip, max_walking, unbeaten)
+        and listed.size + left_out.count == unbeaten.all.size
     }
   }
 }
@@ -147,19 +138,66 @@ claim before no_journey_message(named) {
   }
 }
 
-claim before io.report(code, _) { code != 1 or no_journey_message returned _ }
+// It only blames the deadline if no way suits. It gives the earliest arrival within both limits,
+// and advises more walking just when that would meet the deadline.
+claim before too_late_message(missed) {
+  any audit.confirm(_, trip, _, _) returned _ {
+    any deadline.unbeaten_choices(city, _, max_walking, _) returned _ {
+      was_requested(city, trip)
+        and is_limit_in_force(city, trip, max_walking)
+        and is_too_late(city, trip, max_walking, missed)
+    }
+  }
+}
+
+claim before io.report(code, _) {
+  code != 1 or no_journey_message returned _ or too_late_message returned _
+}
 
 // The old module that's asked is always Nairobi's.
 claim never uses OldPlanners.for_town
 
-// The network is the old module's, and the stops, limit on rides and time are the command line's.
+// The network is the old module's, and the stops, limit on rides and times are the command line's.
 spec fn was_requested(city: Network, trip: Trip) -> Bool {
   OldPlanners.network returned city and any cli.read<Command> returned :plan(from, to, options) {
     city.is_named(trip.from, from)
       and city.is_named(trip.to, to)
       and trip.max_rides == options.rides
-      and trip.timing is :leave_at(depart)
-      and if options.at is some(at) { depart == at.hour * 60 + at.minute }
+      and match trip.timing {
+        :leave_at(at) => options.by is none and (options.at is none or is_at(options.at, at))
+        :arrive_by(by) => options.at is none and is_at(options.by, by)
+        :between(at, by) => is_at(options.at, at) and is_at(options.by, by)
+      }
+  }
+}
+
+spec fn is_at(option: time.TimeOfDay?, minute: Int) -> Bool {
+  option is some(clock) and minute == clock.hour * 60 + clock.minute
+}
+
+spec fn were_searched_for(city: Network, trip: Trip, max_walking: Int, unbeaten: Choices) -> Bool {
+  any search.unbeaten_journeys(searched, asked) returned found {
+    searched == city
+      and asked == trip.first_request()
+      and if trip.has_deadline() {
+        any deadline.unbeaten_choices(_, timed, limit, first) returned choices {
+          timed == trip and limit == max_walking and first == found and choices == unbeaten
+        }
+      } else {
+        any Choices.within(offered, limit) returned choices {
+          offered == found and limit == max_walking and choices == unbeaten
+        }
+      }
+  }
+}
+
+spec fn is_limit_in_force(city: Network, trip: Trip, max_walking: Int) -> Bool {
+  any cli.read<Command> returned :plan(_, _, options) {
+    if options.walk is some(given) {
+      max_walking == given
+    } else {
+      is_default_limit(city, trip.first_request(), max_walking)
+    }
   }
 }
 
@@ -173,6 +211,27 @@ spec fn is_default_limit(city: Network, request: Request, max_walking: Int) -> B
         max_walking <= travel.after_legs(request, legs).walking
       }
     })
+}
+
+spec fn is_too_late(city: Network, trip: Trip, max_walking: Int, missed: TooLate) -> Bool {
+  :between(earliest, by) = trip.timing else return false
+  request = trip.first_request()
+  minutes = missed.earliest_arrival - earliest
+
+  missed.by == by
+    and (every way: Way { not travel.suits(city, trip, max_walking, way) })
+    and (any legs: List<Leg> {
+      travel.is_allowed(city, request, max_walking, legs)
+        and travel.after_legs(request, legs).minutes == minutes
+    })
+    and (every legs: List<Leg> {
+      if travel.is_allowed(city, request, max_walking, legs) {
+        minutes <= travel.after_legs(request, legs).minutes
+      }
+    })
+    and missed.would_walking_help == any way: Way {
+      travel.suits(city, trip, travel.after_way(trip, way).walking, way)
+    }
 }
 
 spec fn matches_every_rival(
@@ -198,7 +257,8 @@ type Command =
   | stops                                // list the stops
 
 data Options {
-  at: time.TimeOfDay?,  // when you leave (default: now, in Nairobi)
+  at: time.TimeOfDay?,  // when you leave (default: now, in Nairobi), or with --by, the earliest
+  by: time.TimeOfDay?,  // when you have to arrive
   rides: Size = 4,      // the most rides that you'll take
   walk: Minutes?,       // the most walking in all (default: 30, or more if the fastest needs it)
   spare: Minutes = 45,  // how much longer than the fastest a journey may take
@@ -208,7 +268,7 @@ data Options {
 Command is cli.Cli
 
 Options is cli.Cli {
-  at as "--at HH:MM", walk as "--walk MINUTES", spare as "--spare MINUTES"
+  at as "--at HH:MM", by as "--by HH:MM", walk as "--walk MINUTES", spare as "--spare MINUTES"
 }
 
 type UnknownStop { name: Text }
@@ -216,11 +276,15 @@ type UnknownStop { name: Text }
 // The limit on walking is none if no amount of walking would help.
 type NoJourney { max_rides: Size, max_walking: Minutes? }
 
+// There's a journey within the limits, but --at is too late for it.
+type TooLate { by: MinuteOfDay, earliest_arrival: Minutes, would_walking_help: Bool }
+
 fn main() -> u8 {
   command = cli.read<Command>("cheaper-ways") catch e { return cli.report(e) }
   text = run(command) catch e {
     return match e {
       NoJourney(limits) => io.report(1, "cheaper-ways: {no_journey_message(limits)}")
+      TooLate(missed) => io.report(1, "cheaper-ways: {too_late_message(missed)}")
       UnknownStop(stop) =>
         io.report(2, "cheaper-ways: no stop is named {stop.name}. Try `cheaper-ways stops`")
       Disagreement(reason) => io.report(3, "cheaper-ways: {reason.message}")
@@ -239,6 +303,13 @@ fn no_journey_message(limits: NoJourney) -> LogLine {
   }
 }
 
+fn too_late_message(missed: TooLate) -> LogLine {
+  by = system.unquoted_line(report.clock_time(missed.by))
+  arrival = system.unquoted_line(report.clock_time(missed.earliest_arrival))
+  advice: LogLine = if missed.would_walking_help { ". Raise --walk to be in time" } else { "" }
+  "there's no journey by {by}: the earliest arrives at {arrival}{advice}"
+}
+
 fn run(command: Command) -> Text {
   planner = OldPlanner.nairobi()
   match command {
@@ -252,13 +323,18 @@ fn plan(planner: OldPlanner, from: Str, to: Str, options: Options) -> Text {
   trip = Trip {
     from: stop_named(city, from),
     to: stop_named(city, to),
-    timing: :leave_at(departure(options.at)),
+    timing: timing_of(options),
     max_rides: options.rides,
   }
 
   found = search.unbeaten_journeys(city, trip.first_request())
   max_walking = options.walk else walk_limit.by_default(found)
-  unbeaten = Choices.within(found, max_walking)
+  unbeaten = if trip.has_deadline() {
+    deadline.unbeaten_choices(city, trip, max_walking, found)
+  } else {
+    Choices.within(found, max_walking)
+  }
+
   listed = menu.choose(unbeaten, options.spare, options.show)
   proof default_limit_is_right(city, trip.first_request(), found.journeys, max_walking)
   proof choices_are_unbeatable(city, trip, max_walking, unbeaten)
@@ -267,7 +343,12 @@ fn plan(planner: OldPlanner, from: Str, to: Str, options: Options) -> Text {
   fewest_minutes = found.fewest_minutes()
   audit.confirm(planner, trip, listed, fewest_minutes)
   fastest = fewest_minutes else fail NoJourney { max_rides: trip.max_rides, max_walking: none }
-  if listed.is_empty() { fail NoJourney { max_rides: trip.max_rides, max_walking } }
+  fastest_allowed = found.fewest_minutes_within(max_walking)
+    else fail NoJourney { max_rides: trip.max_rides, max_walking }
+  if trip.timing is :between(earliest, by) and listed.is_empty() {
+    would_walking_help = trip.time_available() is some(available) and fastest <= available
+    fail TooLate { by, earliest_arrival: earliest + fastest_allowed, would_walking_help }
+  }
 
   left_out = menu.left_out(unbeaten, listed, options.spare, options.show)
   report.menu_text(city, trip, max_walking, listed, left_out, listed[0].time - fastest)
@@ -277,7 +358,14 @@ fn stop_named(city: Network, name: Str) -> StopId {
   city.find_stop(name) else fail UnknownStop { name }
 }
 
-fn departure(at: time.TimeOfDay?) -> MinuteOfDay {
-  clock = at else time.time_of_day(Clock.now() + nairobi_utc_offset)
-  clock.hour * 60 + clock.minute
+fn timing_of(options: Options) -> Timing {
+  by = options.by else return :leave_at(departure(options.at))
+  at = options.at else return :arrive_by(minute_of_day(by))
+  :between(minute_of_day(at), minute_of_day(by))
 }
+
+fn departure(at: time.TimeOfDay?) -> MinuteOfDay {
+  minute_of_day(at else time.time_of_day(Clock.now() + nairobi_utc_offset))
+}
+
+fn minute_of_day(clock: time.TimeOfDay) -> MinuteOfDay { clock.hour * 60 + clock.minute }

@@ -104,6 +104,6 @@ fn line(start: Minutes, action: Str, minutes: Minutes) -> Text {
   "\n   {clock_time(start)}  {action.pad_end(action_width)}{"{minutes}".pad_start(3)} min"
 }
 
-fn clock_time(time: Minutes) -> Text {
+pub fn clock_time(time: Minutes) -> Text {
   "{(time % minutes_per_day / 60).zero_pad(2)}:{(time % 60).zero_pad(2)}"
 }
