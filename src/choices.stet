@@ -48,6 +48,19 @@ pub fn Choices.within(found: Front, max_walking: Minutes) -> Choices {
   choices
 }
 
+pub fn Choices.offer_all(edit self, offers: [Choice]) {
+  claim every kept in @all { (old @all).has(kept) or offers.has(kept) }
+  claim every one in old @all {
+    any kept in @all { kept.can_replace(one) }
+  }
+
+  claim every one in offers {
+    any kept in @all { kept.can_replace(one) }
+  }
+
+  for one in offers { @offer(one) }
+}
+
 pub fn Choices.offer(edit self, offered: Choice) {
   if @all.any(kept => kept.can_replace(offered)) { return }
   @all.retain(kept => not offered.can_replace(kept))

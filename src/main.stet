@@ -9,11 +9,11 @@ import ./choices { Choice, Choices }
 import ./deadline
 import ./journey { Journey, Leg, Request }
 import ./menu { MenuSize }
-import ./network { MinuteOfDay, Minutes, Network, StopId }
+import ./network { MinuteOfDay, Minutes, Network, Ride, StopId }
 import ./old_planner { OldPlanner, OldPlanners }
 import ./report
 import ./search
-import ./travel { Way }
+import ./travel { Progress, Way }
 import ./trip { Timing, Trip }
 import ./walk_limit
 
@@ -118,8 +118,8 @@ claim before Console.print(text) {
 
 claim never uses Stdout except [Console.print, cli.read, cli.report]
 
-// It only says that there's no journey if there's none within the limits that it names. It names
-// --walk if more walking would help, and otherwise the old search found none either.
+// It only says that there's no journey if there's none at any hour within the limits that it names.
+// It names --walk if more walking would help, and otherwise the old search found none either.
 claim before no_journey_message(named) {
   any audit.confirm(_, trip, _, _) returned _ {
     any OldPlanners.network returned city {
@@ -129,10 +129,9 @@ claim before no_journey_message(named) {
         and if named.max_walking is some(limit) {
           (any cli.read<Command> returned :plan(_, _, options) { options.walk == limit })
             and (any legs: List<Leg> { travel.answers(city, request, legs) })
-            and every legs: List<Leg> { not travel.is_allowed(city, request, limit, legs) }
+            and every_way_walks_more(city, request, limit)
         } else {
-          OldPlanners.fastest(_, request) returned none
-            and every legs: List<Leg> { not travel.answers(city, request, legs) }
+          OldPlanners.fastest(_, request) returned none and is_out_of_reach(city, request)
         }
     }
   }
@@ -163,11 +162,15 @@ spec fn was_requested(city: Network, trip: Trip) -> Bool {
     city.is_named(trip.from, from)
       and city.is_named(trip.to, to)
       and trip.max_rides == options.rides
-      and match trip.timing {
-        :leave_at(at) => options.by is none and (options.at is none or is_at(options.at, at))
-        :arrive_by(by) => options.at is none and is_at(options.by, by)
-        :between(at, by) => is_at(options.at, at) and is_at(options.by, by)
-      }
+      and is_timing_of(options, trip.timing)
+  }
+}
+
+spec fn is_timing_of(options: Options, timing: Timing) -> Bool {
+  match timing {
+    :leave_at(at) => options.by is none and (options.at is none or is_at(options.at, at))
+    :arrive_by(by) => options.at is none and is_at(options.by, by)
+    :between(at, by) => is_at(options.at, at) and is_at(options.by, by)
   }
 }
 
@@ -211,6 +214,22 @@ spec fn is_default_limit(city: Network, request: Request, max_walking: Int) -> B
         max_walking <= travel.after_legs(request, legs).walking
       }
     })
+}
+
+spec fn is_out_of_reach(city: Network, request: Request) -> Bool {
+  every depart: MinuteOfDay {
+    every legs: List<Leg> {
+      not travel.answers(city, Request { ..request, depart }, legs)
+    }
+  }
+}
+
+spec fn every_way_walks_more(city: Network, request: Request, max_walking: Int) -> Bool {
+  every depart: MinuteOfDay {
+    every legs: List<Leg> {
+      not travel.is_allowed(city, Request { ..request, depart }, max_walking, legs)
+    }
+  }
 }
 
 spec fn is_too_late(city: Network, trip: Trip, max_walking: Int, missed: TooLate) -> Bool {
@@ -337,6 +356,7 @@ fn plan(planner: OldPlanner, from: Str, to: Str, options: Options) -> Text {
 
   listed = menu.choose(unbeaten, options.spare, options.show)
   proof default_limit_is_right(city, trip.first_request(), found.journeys, max_walking)
+  proof hour_is_no_help(city, trip.first_request(), found.journeys)
   proof choices_are_unbeatable(city, trip, max_walking, unbeaten)
   proof menu_matches_every_rival(city, trip, max_walking, unbeaten.all, listed, options)
 
@@ -347,9 +367,12 @@ fn plan(planner: OldPlanner, from: Str, to: Str, options: Options) -> Text {
     else fail NoJourney { max_rides: trip.max_rides, max_walking }
   if trip.timing is :between(earliest, by) and listed.is_empty() {
     would_walking_help = trip.time_available() is some(available) and fastest <= available
-    fail TooLate { by, earliest_arrival: earliest + fastest_allowed, would_walking_help }
+    missed = TooLate { by, earliest_arrival: earliest + fastest_allowed, would_walking_help }
+    proof trip_is_missed(city, trip, max_walking, found.journeys, missed)
+    fail missed
   }
 
+  proof default_costs_no_time(city, trip, max_walking, found.journeys, unbeaten.all, fastest)
   left_out = menu.left_out(unbeaten, listed, options.spare, options.show)
   report.menu_text(city, trip, max_walking, listed, left_out, listed[0].time - fastest)
 }
@@ -359,6 +382,8 @@ fn stop_named(city: Network, name: Str) -> StopId {
 }
 
 fn timing_of(options: Options) -> Timing {
+  claim is_timing_of(options, result)
+
   by = options.by else return :leave_at(departure(options.at))
   at = options.at else return :arrive_by(minute_of_day(by))
   :between(minute_of_day(at), minute_of_day(by))

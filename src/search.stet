@@ -98,7 +98,7 @@ fn add_ride(edit fronts: List<Front>, city: Network, request: Request, so_far: J
     pause = city.rush_left(now + ride.wait)
     if pause > 0 {
       later = riding(city, ride, now, pause)
-      proof one_more_leg(city, request, so_far.legs, later)
+      proof travel.one_more_leg(city, request, so_far.legs, later)
       arrive(edit fronts, city, request, so_far.then(later))
       proof two_boardings_suffice(city, request, fronts, so_far, ride, at_once, later)
     } else {

@@ -80,6 +80,12 @@ pub spec fn can_travel(city: Network, request: Request, legs: [Leg]) -> Bool {
   can_travel(city, request, earlier) and can_take(city, request, after_legs(request, earlier), last)
 }
 
+pub proof fn one_more_leg(city: Network, request: Request, legs: [Leg], leg: Leg) {
+  claim after_legs(request, legs + [leg]) == after_leg(after_legs(request, legs), leg)
+  claim can_travel(city, request, legs + [leg])
+    == (can_travel(city, request, legs) and can_take(city, request, after_legs(request, legs), leg))
+}
+
 // The legs can be traveled, and lead to the request's destination within its limit on rides.
 pub spec fn answers(city: Network, request: Request, legs: [Leg]) -> Bool {
   end = after_legs(request, legs)
@@ -98,6 +104,18 @@ pub spec fn is_fastest(city: Network, request: Request, legs: [Leg]) -> Bool {
       after_legs(request, legs).minutes <= after_legs(request, other).minutes
     }
   }
+}
+
+// These journeys can all be made, and one of them can replace any way to make the trip.
+pub spec fn is_whole_search(city: Network, request: Request, found: [Journey]) -> Bool {
+  (every one in found {
+    answers(city, request, one.legs) and progress_of(one) == after_legs(request, one.legs)
+  })
+    and every legs: List<Leg> {
+      if answers(city, request, legs) {
+        any one in found { can_replace(progress_of(one), after_legs(request, legs)) }
+      }
+    }
 }
 
 // Some legs, and the time that they're judged by. With a deadline, they leave that long before it.

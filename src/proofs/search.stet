@@ -18,12 +18,6 @@ spec fn are_real(city: Network, request: Request, fronts: [Front], rides: Int) -
   }
 }
 
-proof fn one_more_leg(city: Network, request: Request, legs: [Leg], leg: Leg) {
-  claim after_legs(request, legs + [leg]) == after_leg(after_legs(request, legs), leg)
-  claim can_travel(city, request, legs + [leg])
-    == (can_travel(city, request, legs) and can_take(city, request, after_legs(request, legs), leg))
-}
-
 // Some journey that's been kept can replace the goal.
 spec fn covers(fronts: [Front], goal: Progress) -> Bool {
   0 <= goal.stop < fronts.size
