@@ -198,10 +198,11 @@ def check_plan(trip, depart, options):
     assert sorted(ranks[one] for one in listed) == sorted(ranks.values())[:limits["show"]], case
 
 
-stops = sorted(timetable.STOPS)
-assert run("stops") == (0, "".join(f"{stop}\n" for stop in stops))
+if __name__ == "__main__":
+    stops = sorted(timetable.STOPS)
+    assert run("stops") == (0, "".join(f"{stop}\n" for stop in stops))
 
-with ThreadPoolExecutor(max_workers=4) as pool:
-    for choices in [{}, NO_LIMITS], TIGHT_LIMITS, WALK_LIMITS:
-        trips = itertools.product(stops, repeat=2)
-        list(pool.map(check_plan, trips, itertools.cycle(TIMES), itertools.cycle(choices)))
+    with ThreadPoolExecutor(max_workers=4) as pool:
+        for choices in [{}, NO_LIMITS], TIGHT_LIMITS, WALK_LIMITS:
+            trips = itertools.product(stops, repeat=2)
+            list(pool.map(check_plan, trips, itertools.cycle(TIMES), itertools.cycle(choices)))

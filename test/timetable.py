@@ -1,7 +1,8 @@
-"""Nairobi's rides and walks, for menus.py. Only the table of routes and paths comes from the old
+"""Nairobi's rides and walks, for the scripts. Only the table of routes and paths comes from the old
 module. Times and fares are worked out again here, so keep this apart from the code that it checks.
 """
 import functools
+import heapq
 import itertools
 import json
 import math
@@ -17,6 +18,17 @@ class Ride(NamedTuple):
     minutes: int
     fare: int
     rush_fare: int
+
+
+class Way(NamedTuple):
+    time: int  # From leaving until a deadline.
+    fare: int
+    rides: int
+    walking: int
+
+
+def clock_time(minutes):
+    return f"{minutes % 1440 // 60:02}:{minutes % 60:02}"
 
 
 def read_network():
@@ -85,6 +97,40 @@ def ways_from(origin, max_rides):
         for minutes, walking in ways[start]
     ]):
         pass
+    return ways
+
+
+def steps_back(stop, way, deadline):
+    """Yields each way that takes one more step first, and where it starts."""
+    for (start, end), minutes in WALKS.items():
+        if end == stop:
+            yield way._replace(time=way.time + minutes, walking=way.walking + minutes), start
+
+    for (start, end, _), ride in RIDES.items():
+        if end == stop:
+            boards, ridden = way.time + ride.minutes, way._replace(rides=way.rides + 1)
+            if is_rush(clock_time(deadline - boards)):
+                fare = way.fare + ride.rush_fare
+                yield ridden._replace(time=boards + ride.wait, fare=fare), start
+            while is_rush(clock_time(deadline - boards)):
+                boards += 1
+            yield ridden._replace(time=boards + ride.wait, fare=way.fare + ride.fare), start
+
+
+@functools.cache
+def ways_to(destination, deadline):
+    """Returns the ways from each stop that are best under some limits, latest to leave first."""
+    ways = {stop: [] for stop in STOPS}
+    pending = [(Way(0, 0, 0, 0), destination)]
+    while pending:
+        way, stop = heapq.heappop(pending)
+        if not any(
+            kept.fare <= way.fare and kept.rides <= way.rides and kept.walking <= way.walking
+            for kept in ways[stop]
+        ):
+            ways[stop].append(way)
+            for earlier in steps_back(stop, way, deadline):
+                heapq.heappush(pending, earlier)
     return ways
 
 
