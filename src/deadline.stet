@@ -20,7 +20,6 @@ pub fn unbeaten_choices(city: Network, trip: Trip, max_walking: Minutes, first: 
   claim travel.has_every_bargain(city, trip, max_walking, result.all)
 
   longest = trip.time_available() else days_for_all(first)
-  prove trip.first_request() == travel.setting_out(trip, longest)
   var choices = Choices.new()
   add_times(edit choices, city, trip, max_walking, 0, longest, first)
   proof no_need_to_leave_earlier(city, trip, max_walking, choices.all, longest, first.journeys)

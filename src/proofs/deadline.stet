@@ -100,7 +100,6 @@ proof fn way_is_matched(
   extra = (time - way.time).floor_mod(1440)
   sooner = travel.setting_out(trip, time)
   pausing_keeps_fares(city, travel.setting_out(trip, way.time), sooner, way.legs, extra)
-  prove travel.answers(city, sooner, delayed(way.legs, extra))
 }
 
 // The offers are genuine, and match any way that leaves no earlier.
@@ -146,7 +145,6 @@ proof fn offers_are_all(
   require travel.is_whole_search(city, travel.setting_out(trip, time), found)
   claim are_all_offers(city, trip, max_walking, time, offers)
 
-  prove every one in offers { travel.is_genuine(city, trip, max_walking, one) }
   prove every way: Way {
     if way.time <= time and travel.suits(city, trip, max_walking, way) {
       any one in offers {
@@ -234,7 +232,6 @@ proof fn no_need_to_leave_earlier(
       }
     } by {
       prove travel.suits(city, trip, max_walking, Way { legs: one.legs, time: longest })
-      prove travel.makes_needless(trip, choices, Way { legs: one.legs, time: longest })
     }
   }
 }

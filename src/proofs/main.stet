@@ -72,10 +72,6 @@ proof fn only_fares_change(city: Network, request: Request, other: Request, legs
 
   if legs.last() is some(last) {
     only_fares_change(city, request, other, legs[..legs.size - 1])
-    earlier = repriced(city, other, legs[..legs.size - 1])
-    here = travel.after_legs(other, earlier)
-    prove travel.can_take(city, other, here, repriced_leg(city, other, here, last))
-    travel.one_more_leg(city, other, earlier, repriced_leg(city, other, here, last))
   }
 }
 
@@ -114,7 +110,6 @@ proof fn search_is_as_quick(
   claim is_as_quick(found, travel.after_legs(other, legs))
 
   only_fares_change(city, other, request, legs)
-  prove travel.answers(city, request, repriced(city, request, legs))
 }
 
 // It's within the limit on walking, and the time between --at and a deadline.
