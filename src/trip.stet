@@ -1,6 +1,7 @@
 // What a traveler asks for. With a deadline, each leaving time is a request of its own.
 import ./journey { Request }
 import ./network { MinuteOfDay, Minutes, StopId, minutes_per_day }
+import ./travel
 
 pub type Timing =
   | leave_at(MinuteOfDay)
@@ -19,6 +20,10 @@ pub fn Trip.time_available(self) -> Minutes? {
 
 // Leaves as early as the traveler can. With just a deadline, that's a whole number of days before.
 pub fn Trip.first_request(self) -> Request {
+  // Other claims name this request, so it's tied to their own terms here.
+  claim result == travel.setting_out(self, @time_available() else 0)
+  claim if @timing is :between(earliest, _) { result.depart == earliest }
+
   match @timing {
     :leave_at(clock) | :arrive_by(clock) | :between(clock, _) => @leaving_at(clock)
   }
