@@ -25,39 +25,59 @@ You need Go 1.23 or later and a C compiler. `stet build` writes tmp/main, which 
 
 `tmp/main stops` lists the stops. Fares rise from 06:30 to 09:00 and from 16:30 to 19:30, so try `tmp/main plan kawangware eastleigh --at 08:10`, whose cheapest journey waits for the fare to drop.
 
+To be there by a given time, give `--by`. Each journey then has its own leaving time, and leaving earlier may board before fares rise.
+
+    $ tmp/main plan kawangware kencom --by 07:30
+    Kawangware to Kencom, arriving by 07:30, walking at most 30 min
+
+    1. KSh 90, 44 min, no changes, no walking, leaving at 06:46, arriving at 07:30 (leaves latest)
+       06:46  Wait for route 46                       5 min
+       06:51  Ride route 46 to Kencom                39 min  KSh 90
+
+    2. KSh 60, 44 min, no changes, no walking, leaving at 06:24, arriving at 07:08 (cheapest)
+       06:24  Wait for route 46                       5 min
+       06:29  Ride route 46 to Kencom                39 min  KSh 60
+
+With `--by`, a journey's time runs from leaving until the deadline, however early it arrives. So on this page, "faster" then means leaving later. A journey may leave the day before, unless `--at` rules that out.
+
 | Option | Meaning | Default |
 |-|-|-|
-| `--at HH:MM` | When you leave | Now, in Nairobi |
+| `--at HH:MM` | When you leave, or with `--by`, the earliest that you can | Now, in Nairobi, or with `--by`, no limit |
+| `--by HH:MM` | When you have to arrive. With `--at`, it's the first such time at or after that | No deadline |
 | `--rides N` | The most rides that you'll take | 4 |
 | `--walk MINUTES` | The most minutes on foot, with all of a journey's walks added up | 30, or the least that a fastest journey walks, if that's more |
 | `--spare MINUTES` | How much longer a journey may take than the fastest within those two limits | 45 |
 | `--show N` | The most journeys to list | 5 |
 
-The menu is chosen as if journeys that walk more than the limit didn't exist. If that rules out every fastest journey, its last line says how much sooner you could arrive by raising `--walk`.
+The menu is chosen as if journeys that walk more than the limit didn't exist. If that rules out every fastest journey, its last line says how much sooner you could arrive, or how much later you could leave, by raising `--walk`.
 
 Labels such as "cheapest" compare only the listed journeys, so there may be a cheaper one beyond `--walk`, `--spare` or `--show`.
 
-It exits with 1 if there's no journey within `--rides` and `--walk`, 2 for an unknown stop or a wrong option, and 3 if the old module disagrees with the menu.
+It exits with 1 if there's no journey within `--rides` and `--walk`, or if `--at` is too late for `--by`, 2 for an unknown stop or a wrong option, and 3 if the old module disagrees with the menu.
 
 ## How sure it is
 **Proved,** for any network that the old module hands over (src/travel.stet says which journeys can be made on one):
-- The menu is for the stops, the `--at` and the `--rides` that were read from the command line.
+- The menu is for the stops, the `--at`, the `--by` and the `--rides` that were read from the command line.
 - Its limit on walking is `--walk`. Without that, it's 30, or if every fastest way within `--rides` walks more, the least that one of them walks.
 - Each listed journey can be made within both limits, on rides and on walking. Its totals equal the sums of its legs, and its minutes on foot the sum of its walks.
-- No listed journey is beaten on fare, time and changes together, by another on the menu or by any other way to make the trip within both limits. No way that ties with it on all three walks less.
+- With `--by`, each can be made from its own leaving time, arrives by the deadline, and leaves no earlier than any `--at`. The ways to make the trip, below, are then all those that do so, at whatever minute they leave.
+- No listed journey is beaten on fare, time and changes together, by another on the menu or by any other way to make the trip within both limits. No way that ties with it on all three walks less, or walks as much and arrives sooner.
 - However you could make the trip within both limits, with any detours and pauses, the search finds a journey within them that's no dearer, no slower and has no more changes.
 - The menu is in order of time, and starts with a fastest possible journey within both limits. It lists at most `--show`, and none takes more than `--spare` longer than the first.
 - Of all the ways to make the trip within both limits and `--spare`, the menu has a cheapest if `--show` is at least 2, and one with fewest changes if it's at least 3.
 - An unbeaten journey within both limits and `--spare` is only left out when the menu is full. It never loses its place to one that's worse value, counting a minute as 2 shillings, unless that one is the fastest, the cheapest, or the fastest of those with fewest changes.
-- It only says that there's no journey if there's none within `--rides` and `--walk`. It blames `--walk` just when more walking would give one. The message's words are only tested.
+- It only says that there's no journey within `--rides` or `--walk` if there's none at any hour. It blames `--walk` just when more walking would give one.
+- It only says that there's no journey by the deadline if there's one within both limits, but none in time. The arrival that it gives is the earliest within both, leaving at `--at`. It advises more walking just when that would meet the deadline. The words of both messages are only tested.
 - Apart from help and the list of stops, nothing but such a menu goes to standard output.
 
 These proofs start once the command line has been parsed and the network loaded, and stop at the journeys and numbers that are handed to src/report.stet to be put into words. They don't say that a menu gets printed, since they allow a run to hang, panic, or refuse a trip with exit code 2 or 3.
 
-**Checked on every run,** since nothing can be proved about Go code: the old module gives each listed leg and total the same fare and time. It also finds its own fastest trip, with no limit on walking. Without `--walk`, that trip takes exactly as long as the menu's fastest. With it, the two differ by just the minutes that the menu says you'd gain. The check itself is proved: no menu is printed unless the old module gave those answers for that trip, and "no journey" is only put down to `--rides` alone if the old search found none. The network is also checked as it's loaded, for a free ride, a rush fare below the usual one, or a stop that doesn't exist.
+**Checked on every run,** since nothing can be proved about Go code: the old module gives each listed leg and total the same fare and time, from that journey's own leaving time. It also finds its own fastest trip, with no limit on walking. Without `--walk`, that trip takes exactly as long as the menu's fastest, so with `--by`, the first journey leaves just that long before the deadline. With it, the two differ by just the minutes that the menu says you'd gain. The check itself is proved: no menu is printed unless the old module gave those answers for that trip, and "no journey" is only put down to `--rides` alone if the old search found none. The network is also checked as it's loaded, for a free ride, a rush fare below the usual one, or a stop that doesn't exist.
 
 **Only tested:**
-- The Go code, including Nairobi's rush hours and the network that it hands over. The search is compared with a slow model and with the old search on random towns, under several limits on walking.
+- The Go code, including Nairobi's rush hours and the network that it hands over. The search is compared with a slow model and with the old search on random towns, under several limits on walking, and with deadlines, for which the model tries leaving at every minute.
 - Parsing the command line, the defaults of `--rides`, `--spare` and `--show`, the time when there's no `--at`, and that each stop can be found by its name.
 - That the check against the old module lets a right menu through, and that a run ends without a panic.
 - The menu's text. For every pair of Nairobi's stops, at one of nine times of day and with a few choices of options, test/menus.py follows each printed line across the network, and works out its time and fare again. It also checks the totals, the minutes on foot, the heading's limit, the labels, the fastest time, which journeys got a place, the advice at the end, and that the menu keeps to `--rides`, `--walk`, `--spare` and `--show`.
+- The text with `--by`. For every pair of stops, at one of seven deadlines, with and without `--at`, test/deadlines.py follows the printed lines in the same way, and sees that the only extra wait is for a fare to drop. It compares the menu, its advice and the messages for no journey with a search that works back from the deadline.
+- That a menu with `--by` comes within a second. The slowest that was measured took 0.13 s, with every option at its largest.
