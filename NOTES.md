@@ -1,7 +1,8 @@
 # Notes
 
 ## Open questions
-None.
+- May `--close` leave out the fastest journey? By its ticket it would, whenever a cheaper one is close behind, but that breaks rule 1, which the ticket doesn't name. So the rule wins, on just those menus: one fastest journey stays, even though a cheaper one is close. If it should go too, rule 1 and SPEC.md have to change.
+- Should `--close` also keep the fastest journey within `--walk`, when that limit has already ruled out the old planner's fastest? Rule 1 holds either way, since the menu says what I'd gain, so the ticket is followed, and that journey can be left out.
 
 ## Rules that must always hold
 A journey's time is its minutes. With `--by`, it runs from leaving until the deadline, however early the journey arrives, so "faster" means leaving later, here and below.
@@ -13,6 +14,9 @@ A journey's time is its minutes. With `--by`, it runs from leaving until the dea
 5. The search misses no bargain within my limits: however I could make the trip within `--rides`, the limit on walking and any deadline, it finds a journey within them that's no dearer, no slower and has no more changes.
 6. No journey on my menu walks more than the limit, and its minutes on foot are the sum of its walks.
 7. With `--by`, every journey on my menu arrives by the deadline, and leaves no earlier than any `--at`.
+8. `--close` only ever leaves out a journey for a cheaper one that has no more changes and is at most that many minutes slower.
+9. `--close` never costs me money: with `--show` of 2 or more, my menu's cheapest fare is the same as without it.
+10. Without `--close`, or with `--close 0`, no journey is left out for being close to another.
 
 ## Other rules
 - Routes run all day in both directions, with the same waits and ride times, and every day has the same rush hours.
@@ -25,9 +29,12 @@ A journey's time is its minutes. With `--by`, it runs from leaving until the dea
 - Less walking doesn't save a journey that's beaten on fare, time and changes. Of those that tie on all three, only one is listed, and it's one that walks least. With `--by`, it's one of those that arrives first.
 - Waiting for rush hour to end is offered, however little it saves. With `--by`, so is leaving earlier, and there's no limit on how much earlier but `--at`.
 - With both `--at` and `--by`, the deadline is the first such time at or after `--at`, so if they're the same minute, there's no time to travel. Journeys that leave before `--at` beat nothing, and the advice doesn't count them.
-- Among the journeys within `--spare`, places on the menu go to the fastest, the cheapest, the one with fewest changes, and then the best value, counting a minute as 2 shillings. Of those with fewest changes, the faster gets that place. Of two that are equal value, either may get the last.
+- `--close` leaves out a journey if another costs less, has no more changes and is at most that many minutes slower. The other has to be unbeaten, and within `--rides`, the limit on walking, `--spare` and any `--at`. It counts even if it's itself left out, by `--close` or for lack of a place.
+- If that would leave out every journey that's as fast as the old planner's, the cheapest of them stays, and doesn't count as left out by `--close`. If one of them stays anyway, the others get no such favor.
+- `--spare` counts from the fastest journey within the limits even if `--close` leaves that one out.
+- Among the journeys within `--spare` that `--close` leaves, places on the menu go to the fastest, the cheapest, the one with fewest changes, and then the best value, counting a minute as 2 shillings. Of those with fewest changes, the faster gets that place. Of two that are equal value, either may get the last.
 - The menu is printed fastest first. Its labels, such as "cheapest", compare only the listed journeys, and one that would fit them all is left off.
-- If unbeaten journeys are left out, a line below the journeys counts them, and names just the options that have to be raised to list them all: `--spare`, `--show` or both.
+- If unbeaten journeys are left out, a line below the journeys counts them, and names just what has to change to list them all. It begins with "Drop --close" if `--close` left any out, even one that wouldn't have had a place. It says to raise `--spare`, `--show` or both just when it would without `--close`.
 - If the limit on walking rules out every fastest journey, the menu's last line says how much sooner the old planner's fastest arrives than the first that's listed, or with `--by`, how much later it leaves.
 - If there's no journey, the message names `--walk` only if more walking would give one. It blames the deadline only if there's a journey within `--rides` and the limit on walking, and then gives the earliest arrival within both, leaving at `--at`.
 - A stop's name is matched whole, in any case. A trip from a stop to itself is one free journey with no legs, which leaves at the deadline if there is one.
