@@ -6,6 +6,7 @@ import system
 import time
 import ./audit { Disagreement }
 import ./choices { Choice, Choices }
+import ./close_calls { Margin }
 import ./deadline
 import ./journey { Journey, Leg, Request }
 import ./menu { MenuSize }
@@ -39,7 +40,7 @@ claim before report.menu_text(city, trip, max_walking, _, _, _) {
 
 // **No bargain within the limits is missed** by the journeys that the menu is chosen from.
 claim before report.menu_text(city, trip, max_walking, listed, _, _) {
-  any menu.choose(unbeaten, _, _) returned chosen {
+  any menu.choose(unbeaten, _, _, _) returned chosen {
     chosen == listed and travel.has_every_bargain(city, trip, max_walking, unbeaten.all)
   }
 }
@@ -64,8 +65,8 @@ claim before report.menu_text(city, trip, _, _, _, _) { was_requested(city, trip
 // It's the one that was chosen from that trip's search, and says how many it leaves out.
 claim before report.menu_text(city, trip, max_walking, listed, left_out, _) {
   any cli.read<Command> returned :plan(_, _, options) {
-    any menu.choose(unbeaten, spare, show) returned chosen {
-      (chosen, spare, show) == (listed, options.spare, options.show)
+    any menu.choose(unbeaten, spare, show, margin) returned chosen {
+      (chosen, spare, show, margin.minutes) == (listed, options.spare, options.show, options.close)
         and were_searched_for(city, trip, max_walking, unbeaten)
         and listed.size + left_out.count == unbeaten.all.size
     }
@@ -281,13 +282,18 @@ data Options {
   rides: Size = 4,      // the most rides that you'll take
   walk: Minutes?,       // the most walking in all (default: 30, or more if the fastest needs it)
   spare: Minutes = 45,  // how much longer than the fastest a journey may take
+  close: Minutes = 0,   // leave out a journey if a cheaper one is at most this much slower
   show: MenuSize = 5,   // the most journeys to list
 }
 
 Command is cli.Cli
 
 Options is cli.Cli {
-  at as "--at HH:MM", by as "--by HH:MM", walk as "--walk MINUTES", spare as "--spare MINUTES"
+  at as "--at HH:MM",
+  by as "--by HH:MM",
+  walk as "--walk MINUTES",
+  spare as "--spare MINUTES",
+  close as "--close MINUTES"
 }
 
 type UnknownStop { name: Text }
@@ -354,13 +360,14 @@ fn plan(planner: OldPlanner, from: Str, to: Str, options: Options) -> Text {
     Choices.within(found, max_walking)
   }
 
-  listed = menu.choose(unbeaten, options.spare, options.show)
+  fewest_minutes = found.fewest_minutes()
+  margin = Margin { minutes: options.close, best_time: fewest_minutes }
+  listed = menu.choose(unbeaten, options.spare, options.show, margin)
   proof default_limit_is_right(city, trip.first_request(), found.journeys, max_walking)
   proof hour_is_no_help(city, trip.first_request(), found.journeys)
   proof choices_are_unbeatable(city, trip, max_walking, unbeaten)
   proof menu_matches_every_rival(city, trip, max_walking, unbeaten.all, listed, options)
 
-  fewest_minutes = found.fewest_minutes()
   audit.confirm(planner, trip, listed, fewest_minutes)
   fastest = fewest_minutes else fail NoJourney { max_rides: trip.max_rides, max_walking: none }
   fastest_allowed = found.fewest_minutes_within(max_walking)
@@ -373,7 +380,7 @@ fn plan(planner: OldPlanner, from: Str, to: Str, options: Options) -> Text {
   }
 
   proof default_costs_no_time(city, trip, max_walking, found.journeys, unbeaten.all, fastest)
-  left_out = menu.left_out(unbeaten, listed, options.spare, options.show)
+  left_out = menu.left_out(unbeaten, listed, options.spare, options.show, margin)
   report.menu_text(city, trip, max_walking, listed, left_out, listed[0].time - fastest)
 }
 

@@ -50,7 +50,7 @@ test "the last line names just the options that have to be raised" with scenario
 
 test "the defaults are 4 rides, 45 spare minutes and 5 journeys" with scenarios {
   expect Options { at: none, by: none, walk: none }
-    == Options { at: none, by: none, rides: 4, walk: none, spare: 45, show: 5 }
+    == Options { at: none, by: none, rides: 4, walk: none, spare: 45, close: 0, show: 5 }
 
   with_tool(() => {
     trip = "plan rongai parklands --at 08:10 --walk 999"
@@ -587,6 +587,245 @@ test "--by is written and refused as --at is" with scenarios {
     for clock in ["24:00", "7:30", "07:60", "noon", "''", ""] {
       message = run_command("{trip} --at {clock}").stderr.replace("--at", "--by")
       expect run_command("{trip} --by {clock}") == CommandResult { exit_code: 2, stderr: message }
+    }
+  })
+}
+
+const thinned_menu = """
+  Bomas to Kencom, leaving at 08:30, walking at most 30 min
+
+  1. KSh 120, 44 min, no changes, 9 min on foot, arriving at 09:14 (fastest)
+     08:30  Wait for route 125                      6 min
+     08:36  Ride route 125 to Railways             29 min  KSh 120
+     09:05  Walk to Kencom                          9 min
+
+  2. KSh 70, 68 min, no changes, 9 min on foot, arriving at 09:38 (cheapest)
+     08:30  Wait for the fare to drop              30 min
+     09:00  Ride route 125 to Railways             29 min  KSh 70
+     09:29  Walk to Kencom                          9 min
+
+  Drop --close to see 1 more journey.
+
+  """
+
+const unthinned_menu = """
+  Bomas to Kencom, leaving at 08:30, walking at most 30 min
+
+  1. KSh 120, 44 min, no changes, 9 min on foot, arriving at 09:14 (fastest, fewest changes)
+     08:30  Wait for route 125                      6 min
+     08:36  Ride route 125 to Railways             29 min  KSh 120
+     09:05  Walk to Kencom                          9 min
+
+  2. KSh 100, 65 min, 1 change, 6 min on foot, arriving at 09:35
+     08:30  Wait for route 24                      12 min
+     08:42  Ride route 24 to Langata                7 min  KSh 30
+     08:49  Wait for route 15                       6 min
+     08:55  Ride route 15 to Bus Station           34 min  KSh 70
+     09:29  Walk to Kencom                          6 min
+
+  3. KSh 70, 68 min, no changes, 9 min on foot, arriving at 09:38 (cheapest, fewest changes)
+     08:30  Wait for the fare to drop              30 min
+     09:00  Ride route 125 to Railways             29 min  KSh 70
+     09:29  Walk to Kencom                          9 min
+
+  """
+
+test "--close leaves out a journey if a cheaper one is at most that much slower" with scenarios {
+  with_tool(() => {
+    expect run_command("plan bomas kencom --at 08:30 --close 3")
+      == CommandResult { stdout: thinned_menu }
+    expect run_command("plan bomas kencom --at 08:30 --close 2")
+      == CommandResult { stdout: unthinned_menu }
+  })
+}
+
+const chain_menu = """
+  Bomas to Bus Station, leaving at 08:30, walking at most 30 min
+
+  1. KSh 120, 41 min, no changes, 6 min on foot, arriving at 09:11 (fastest)
+     08:30  Wait for route 125                      6 min
+     08:36  Ride route 125 to Railways             29 min  KSh 120
+     09:05  Walk to Bus Station                     6 min
+
+  2. KSh 70, 65 min, no changes, 6 min on foot, arriving at 09:35 (cheapest)
+     08:30  Wait for the fare to drop              30 min
+     09:00  Ride route 125 to Railways             29 min  KSh 70
+     09:29  Walk to Bus Station                     6 min
+
+  Drop --close to see 2 more journeys.
+
+  """
+
+test "a journey that --close leaves out still undercuts another" with scenarios {
+  with_tool(() => {
+    expect run_command("plan bomas 'bus station' --at 08:30 --close 5")
+      == CommandResult { stdout: chain_menu }
+  })
+}
+
+const roysambu_menu = """
+  Kencom to Roysambu, leaving at 08:30, walking at most 30 min
+
+  1. KSh 120, 37 min, no changes, 7 min on foot, arriving at 09:07 (fastest)
+     08:30  Walk to Odeon                           7 min
+     08:37  Wait for route 45X                      8 min
+     08:45  Ride route 45X to Roysambu             22 min  KSh 120
+
+  2. KSh 90, 46 min, no changes, 7 min on foot, arriving at 09:16
+     08:30  Walk to Odeon                           7 min
+     08:37  Wait for route 45                       3 min
+     08:40  Ride route 45 to Roysambu              36 min  KSh 90
+
+  3. KSh 80, 52 min, no changes, 7 min on foot, arriving at 09:22
+     08:30  Walk to Odeon                           7 min
+     08:37  Wait for the fare to drop              23 min
+     09:00  Ride route 45X to Roysambu             22 min  KSh 80
+
+  4. KSh 40, 59 min, no changes, 22 min on foot, arriving at 09:29 (cheapest)
+     08:30  Walk to Odeon                           7 min
+     08:37  Walk to Ngara                          15 min
+     08:52  Wait for the fare to drop               8 min
+     09:00  Ride route 45 to Roysambu              29 min  KSh 40
+
+  Drop --close and raise --show to see 2 more journeys.
+
+  """
+
+test "the advice names --show just when it would without --close" with scenarios {
+  with_tool(() => {
+    expect run_command("plan kencom roysambu --at 08:30 --close 5")
+      == CommandResult { stdout: roysambu_menu }
+  })
+}
+
+const short_spare_menu = """
+  Bus Station to City Stadium, leaving at 08:00, walking at most 30 min
+
+  1. KSh 60, 20 min, no changes, no walking, arriving at 08:20 (fastest)
+     08:00  Wait for route 58                       4 min
+     08:04  Ride route 58 to City Stadium          16 min  KSh 60
+
+  2. KSh 40, 28 min, no changes, 15 min on foot, arriving at 08:28 (cheapest)
+     08:00  Wait for route 58                       4 min
+     08:04  Ride route 58 to Gikomba                9 min  KSh 40
+     08:13  Walk to City Stadium                   15 min
+
+  Raise --spare to see 2 more journeys.
+
+  """
+
+test "a journey beyond --spare undercuts nothing" with scenarios {
+  with_tool(() => {
+    expect run_command("plan 'bus station' 'city stadium' --at 08:00 --spare 8 --close 5")
+      == CommandResult { stdout: short_spare_menu }
+  })
+}
+
+const githurai_menu = """
+  Railways to Githurai, leaving at 08:00, walking at most 30 min
+
+  1. KSh 150, 53 min, no changes, 16 min on foot, arriving at 08:53 (fastest, fewest changes)
+     08:00  Walk to Kencom                          9 min
+     08:09  Walk to Odeon                           7 min
+     08:16  Wait for route 45X                      8 min
+     08:24  Ride route 45X to Githurai             29 min  KSh 150
+
+  2. KSh 110, 63 min, no changes, 16 min on foot, arriving at 09:03 (fewest changes)
+     08:00  Walk to Kencom                          9 min
+     08:09  Walk to Odeon                           7 min
+     08:16  Wait for route 45                       3 min
+     08:19  Ride route 45 to Githurai              44 min  KSh 110
+
+  3. KSh 100, 89 min, no changes, 16 min on foot, arriving at 09:29 (fewest changes)
+     08:00  Walk to Kencom                          9 min
+     08:09  Walk to Odeon                           7 min
+     08:16  Wait for the fare to drop              44 min
+     09:00  Ride route 45X to Githurai             29 min  KSh 100
+
+  4. KSh 90, 91 min, 1 change, 6 min on foot, arriving at 09:31
+     08:00  Walk to Bus Station                     6 min
+     08:06  Wait for route 9                        4 min
+     08:10  Ride route 9 to Pangani                17 min  KSh 50
+     08:27  Wait for the fare to drop              33 min
+     09:00  Ride route 45 to Githurai              31 min  KSh 40
+
+  5. KSh 80, 97 min, 1 change, 6 min on foot, arriving at 09:37 (cheapest)
+     08:00  Walk to Bus Station                     6 min
+     08:06  Wait for route 9                        4 min
+     08:10  Ride route 9 to Ngara                  11 min  KSh 30
+     08:21  Wait for the fare to drop              39 min
+     09:00  Ride route 45 to Githurai              37 min  KSh 50
+
+  Drop --close and raise --spare and --show to see 2 more journeys.
+
+  """
+
+test "a place that --close frees goes to the next in line" with scenarios {
+  with_tool(() => {
+    expect run_command("plan railways githurai --at 08:00 --close 5")
+      == CommandResult { stdout: githurai_menu }
+  })
+}
+
+const close_deadline_menu = """
+  City Stadium to Kencom, arriving by 08:00, walking at most 30 min
+
+  1. KSh 60, 22 min, no changes, no walking, leaving at 07:38, arriving at 08:00 (leaves latest)
+     07:38  Wait for route 34                       9 min
+     07:47  Ride route 34 to Kencom                13 min  KSh 60
+
+  2. KSh 30, 35 min, no changes, 23 min on foot, leaving at 07:25, arriving at 08:00 (cheapest)
+     07:25  Wait for route 60                       5 min
+     07:30  Ride route 60 to Gikomba                7 min  KSh 30
+     07:37  Walk to Bus Station                    17 min
+     07:54  Walk to Kencom                          6 min
+
+  Drop --close and raise --spare to see 2 more journeys.
+
+  """
+
+test "with --by, --close compares leaving times" with scenarios {
+  with_tool(() => {
+    expect run_command("plan 'city stadium' kencom --by 08:00 --close 5")
+      == CommandResult { stdout: close_deadline_menu }
+  })
+}
+
+test "--close never makes a menu slower than the old planner" with scenarios {
+  with_tool(() => {
+    for option in ["", "--walk 30", "--by 12:40"] {
+      trip = "plan 'bus station' 'city stadium' --at 12:00 {option}"
+      whole = run_command(trip)
+      expect whole.stdout.contains("1. KSh 30, 20 min")
+        and whole.stdout.contains("2. KSh 20, 28 min")
+      expect run_command("{trip} --close 8") == whole
+    }
+  })
+}
+
+test "if --walk costs time already, the gain counts from the first that's left" with scenarios {
+  with_tool(() => {
+    trip = "plan kibera westlands --at 12:00 --close 11"
+    printed = run_command("{trip} --walk 9").stdout
+    expect printed.contains("\n1. KSh 120, 94 min")
+    expect printed.ends_with(
+      "\n\nDrop --close to see 1 more journey.\n\nRaise --walk to arrive 36 min sooner.\n"
+    )
+
+    expect run_command("{trip} --walk 999").stdout.contains("\n1. KSh 70, 58 min")
+  })
+}
+
+test "--close is written and refused as --spare is" with scenarios {
+  with_tool(() => {
+    trip = "plan bomas kencom --at 08:30"
+    expect run_command("{trip} --close 0") == run_command(trip)
+
+    for minutes in ["-1", "1.5", "ten", "10m", "9223372036854775808", "''", ""] {
+      message = run_command("{trip} --spare {minutes}").stderr.replace("--spare", "--close")
+      expect message.contains("--close")
+      expect run_command("{trip} --close {minutes}")
+        == CommandResult { exit_code: 2, stderr: message }
     }
   })
 }

@@ -1,5 +1,6 @@
 // Cuts the choices down to a short menu.
 import ./choices { Choice, Choices }
+import ./close_calls { Margin }
 import ./network { Minutes }
 import ./travel { Progress }
 
@@ -9,8 +10,8 @@ const shillings_per_minute = 2
 pub type MenuSize = Int where it >= 1
 
 // The unbeaten journeys that aren't on a menu, and what it would take to list them all.
-pub data LeftOut { count: Size, needs_spare: Bool, needs_places: Bool }
-  where (count > 0) == (needs_spare or needs_places)
+pub data LeftOut { count: Size, has_close_calls: Bool, needs_spare: Bool, needs_places: Bool }
+  where (count > 0) == (has_close_calls or needs_spare or needs_places)
 
 // Against each of the others, every journey is cheaper, or faster, or has fewer changes.
 pub spec fn none_is_beaten(listed: [Choice]) -> Bool {
@@ -55,7 +56,7 @@ spec fn is_best_at_something(one: Choice, rivals: [Choice]) -> Bool {
 spec fn whole_cost(one: Choice) -> Int { one.journey.fare + 2 * one.time }
 
 // Returns up to `size` journeys, fastest first, that take at most `spare` longer than the fastest.
-pub fn choose(unbeaten: Choices, spare: Minutes, size: MenuSize) -> List<Choice> {
+pub fn choose(unbeaten: Choices, spare: Minutes, size: MenuSize, margin: Margin) -> List<Choice> {
   spec rivals = unbeaten.all.filter(one => is_in_time(one, unbeaten.all, spare))
 
   claim result.size <= size, none_is_beaten(result)
@@ -81,25 +82,38 @@ pub fn choose(unbeaten: Choices, spare: Minutes, size: MenuSize) -> List<Choice>
     }
   }
 
-  fastest = unbeaten.all.min_by(one => (one.time, one.journey.fare)) else return []
-  in_time = unbeaten.all.filter(one => one.time - fastest.time <= spare)
-  prove in_time == rivals
-  ranked = by_merit(in_time, fastest)
+  remaining = close_calls.thin_out(within_spare(unbeaten, spare), margin)
+  fastest = remaining.min_by(one => (one.time, one.journey.fare)) else return []
+  ranked = by_merit(remaining, fastest)
   placed = ranked.first_items(size)
 
   placed.sorted_by(one => (one.time, one.journey.fare))
 }
 
-// `listed` is the menu that was chosen with these limits, and can't be empty.
-pub fn left_out(unbeaten: Choices, listed: [Choice], spare: Minutes, size: MenuSize) -> LeftOut {
+// `listed` is the menu that was chosen with these limits.
+pub fn left_out(
+  unbeaten: Choices,
+  listed: [Choice],
+  spare: Minutes,
+  size: MenuSize,
+  margin: Margin,
+) -> LeftOut {
   claim listed.size + result.count == unbeaten.all.size
 
-  fastest = listed[0]
+  in_time = within_spare(unbeaten, spare)
   LeftOut {
     count: unbeaten.all.size - listed.size,
-    needs_spare: unbeaten.all.any(one => one.time - fastest.time > spare),
+    has_close_calls: close_calls.thin_out(in_time, margin).size < in_time.size,
+    needs_spare: in_time.size < unbeaten.all.size,
     needs_places: unbeaten.all.size > size,
   }
+}
+
+fn within_spare(unbeaten: Choices, spare: Minutes) -> List<Choice> {
+  claim result == unbeaten.all.filter(one => is_in_time(one, unbeaten.all, spare))
+
+  fastest = unbeaten.all.min_by(one => one.time) else return []
+  unbeaten.all.filter(one => one.time - fastest.time <= spare)
 }
 
 // Puts the fastest first, then the cheapest, then the one with fewest changes, and then the rest by

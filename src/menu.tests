@@ -5,13 +5,11 @@ const poor_value = (35, 195, 3)
 const good_value = (40, 100, 2)
 const simplest = (70, 150, 1)
 const cheapest = (90, 90, 2)
+const no_margin = Margin { minutes: 0, best_time: 30 }
 
 fn chosen(spare: Minutes, size: MenuSize) -> List<Totals> {
-  totals(
-    journeys_of(
-      choose(choices_of([simplest, poor_value, cheapest, fastest, good_value]), spare, size)
-    )
-  )
+  unbeaten = choices_of([simplest, poor_value, cheapest, fastest, good_value])
+  totals(journeys_of(choose(unbeaten, spare, size, no_margin)))
 }
 
 test "places go to the fastest, the cheapest, the simplest and then the best value" {
@@ -29,7 +27,8 @@ test "a journey is left out if there isn't time for it" {
 }
 
 test "of two that are fastest, the cheaper comes first" {
-  expect totals(journeys_of(choose(choices_of([(30, 90, 1), (30, 80, 2)]), 0, 1))) == [(30, 80, 2)]
+  unbeaten = choices_of([(30, 90, 1), (30, 80, 2)])
+  expect totals(journeys_of(choose(unbeaten, 0, 1, no_margin))) == [(30, 80, 2)]
 }
 
 test "a journey is judged by its time, however few its minutes" {
@@ -38,9 +37,35 @@ test "a journey is judged by its time, however few its minutes" {
   var unbeaten = Choices.new()
   for offered in [early, late] { unbeaten.offer(offered) }
 
-  expect choose(unbeaten, 30, 2) == [late, early]
-  expect choose(unbeaten, 29, 2) == [late] and choose(unbeaten, 30, 1) == [late]
-  expect left_out(unbeaten, [late], 29, 2).needs_spare
+  expect choose(unbeaten, 30, 2, no_margin) == [late, early]
+  expect choose(unbeaten, 29, 2, no_margin) == [late]
+    and choose(unbeaten, 30, 1, no_margin) == [late]
+  expect left_out(unbeaten, [late], 29, 2, no_margin).needs_spare
 }
 
-expect choose(choices_of([]), 60, 5) == []
+// The third is better value than the second, and the fourth is worse.
+fn chosen_times(spare: Minutes, size: MenuSize, close: Minutes) -> List<Minutes> {
+  unbeaten = choices_of([(30, 200, 1), (40, 125, 1), (50, 100, 1), (55, 99, 1), (90, 90, 1)])
+  choose(unbeaten, spare, size, Margin { minutes: close, best_time: 30 }).map(one => one.time)
+}
+
+test "a freed place goes to the next in line, even if the cheaper journey then gets none" {
+  expect chosen_times(60, 3, close: 4) == [30, 50, 90]
+  expect chosen_times(60, 3, close: 5) == [30, 40, 90]
+}
+
+test "a journey beyond the spare time undercuts nothing" {
+  expect chosen_times(24, 9, close: 5) == [30, 40, 50]
+  expect chosen_times(25, 9, close: 5) == [30, 40, 55]
+}
+
+test "the spare time counts from the fastest, even if that's left out" {
+  unbeaten = choices_of([(40, 200, 1), (42, 150, 1), (51, 100, 1)])
+  margin = Margin { minutes: 2, best_time: 30 }
+  listed = choose(unbeaten, 10, 3, margin)
+  expect totals(journeys_of(listed)) == [(42, 150, 1)]
+  expect left_out(unbeaten, listed, 10, 3, margin)
+    == LeftOut { count: 2, has_close_calls: true, needs_spare: true, needs_places: false }
+}
+
+expect choose(choices_of([]), 60, 5, no_margin) == []

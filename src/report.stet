@@ -7,7 +7,7 @@ import ./trip { Timing, Trip }
 
 const action_width = 38
 
-// `delay` is how much the limit on walking adds to the first journey's time.
+// `delay` is how much time more walking would save on the first journey's.
 pub fn menu_text(
   city: Network,
   trip: Trip,
@@ -48,7 +48,10 @@ fn advice(left_out: LeftOut) -> Text {
   if left_out.needs_spare { options.push("--spare") }
   if left_out.needs_places { options.push("--show") }
   more = left_out.count.with_noun("more journey", "more journeys")
-  "Raise {options.join(" and ")} to see {more}."
+  to_raise = options.join(" and ")
+  if not left_out.has_close_calls { return "Raise {to_raise} to see {more}." }
+  if options.is_empty() { return "Drop --close to see {more}." }
+  "Drop --close and raise {to_raise} to see {more}."
 }
 
 pub fn trip_name(city: Network, trip: Trip) -> Text {
