@@ -66,3 +66,15 @@ pub fn Choices.offer(edit self, offered: Choice) {
   @all.retain(kept => not offered.can_replace(kept))
   @all.push(offered)
 }
+
+// Against each of the others, every journey is cheaper, or faster, or has fewer changes.
+pub spec fn none_is_beaten(listed: [Choice]) -> Bool {
+  every i, one in listed {
+    every j, other in listed {
+      i == j
+        or one.journey.fare < other.journey.fare
+        or one.time < other.time
+        or one.journey.changes() < other.journey.changes()
+    }
+  }
+}

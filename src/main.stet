@@ -21,7 +21,7 @@ import ./walk_limit
 // On any menu that the program writes, no journey is beaten, and each can really be made from its
 // own leaving time, within the limits on rides and walking and any deadline.
 claim before report.menu_text(city, trip, max_walking, listed, _, _) {
-  menu.none_is_beaten(listed)
+  choices.none_is_beaten(listed)
     and every one in listed { travel.is_genuine(city, trip, max_walking, one) }
 }
 
@@ -45,16 +45,40 @@ claim before report.menu_text(city, trip, max_walking, listed, _, _) {
   }
 }
 
-// No way that suits is faster than all that are listed.
+// No way that suits is faster than all that are listed, unless --close leaves it out.
 claim before report.menu_text(city, trip, max_walking, listed, _, _) {
-  every way: Way {
-    if travel.suits(city, trip, max_walking, way) {
-      any one in listed { one.time <= way.time }
+  any cli.read<Command> returned :plan(_, _, options) {
+    is_as_fast_as_asked(city, trip, max_walking, listed, options)
+  }
+}
+
+// It only advises more walking if no way that suits is as fast as the old planner's. So --close
+// alone never makes a menu slower than that.
+claim before report.menu_text(city, trip, max_walking, listed, _, delay) {
+  delay == 0 or every way: Way {
+    if travel.suits(city, trip, max_walking, way) { listed[0].time - delay < way.time }
+  }
+}
+
+// **--close only leaves out a journey for a cheaper one** that's close behind it. A menu with a
+// place to spare matches every other way that suits and is within --spare.
+claim before report.menu_text(city, trip, max_walking, listed, _, _) {
+  any cli.read<Command> returned :plan(_, _, options) {
+    listed.size == options.show or lacks_only_close_calls(city, trip, max_walking, listed, options)
+  }
+}
+
+// It leaves out all such journeys, but for one that alone is as fast as the old planner's.
+claim before report.menu_text(city, trip, max_walking, listed, _, delay) {
+  any cli.read<Command> returned :plan(_, _, options) {
+    every one in listed {
+      not is_close_call(city, trip, max_walking, travel.cost_of(one), options)
+        or (delay == 0 and every other in listed { other == one or one.time < other.time })
     }
   }
 }
 
-// Nor is a listed journey beaten by any other way that suits.
+// No listed journey is beaten by any other way that suits.
 claim before report.menu_text(city, trip, max_walking, listed, _, _) {
   every one in listed { travel.is_unbeatable(city, trip, max_walking, one) }
 }
@@ -82,7 +106,8 @@ claim before report.menu_text(city, trip, max_walking, listed, _, _) {
   }
 }
 
-// It does as well as any way that suits and is within --spare, as far as --show has room.
+// It matches the fare and the changes of any way that suits and is within --spare, as far as --show
+// has room. So **--close never costs money.**
 claim before report.menu_text(city, trip, max_walking, listed, _, _) {
   any cli.read<Command> returned :plan(_, _, options) {
     matches_every_rival(city, trip, max_walking, listed, options)
@@ -269,6 +294,50 @@ spec fn matches_every_rival(
   }
 }
 
+// Without --close, nothing is.
+spec fn is_close_call(
+  city: Network,
+  trip: Trip,
+  max_walking: Int,
+  cost: Progress,
+  options: Options,
+) -> Bool {
+  options.close > 0
+    and travel.is_undercut(city, trip, max_walking, cost, options.spare, options.close)
+}
+
+spec fn is_as_fast_as_asked(
+  city: Network,
+  trip: Trip,
+  max_walking: Int,
+  listed: [Choice],
+  options: Options,
+) -> Bool {
+  every way: Way {
+    if travel.suits(city, trip, max_walking, way) {
+      (any one in listed { one.time <= way.time })
+        or is_close_call(city, trip, max_walking, travel.cost_of_way(trip, way), options)
+    }
+  }
+}
+
+spec fn lacks_only_close_calls(
+  city: Network,
+  trip: Trip,
+  max_walking: Int,
+  listed: [Choice],
+  options: Options,
+) -> Bool {
+  every way: Way {
+    cost = travel.cost_of_way(trip, way)
+    if travel.suits(city, trip, max_walking, way)
+        and travel.is_in_time(city, trip, max_walking, way.time, options.spare) {
+      (any one in listed { travel.is_no_worse(travel.cost_of(one), cost) })
+        or is_close_call(city, trip, max_walking, cost, options)
+    }
+  }
+}
+
 const nairobi_utc_offset = 3h  // Kenya has no daylight saving time.
 
 // Finds minibus journeys across Nairobi that trade fare, time and changes.
@@ -367,6 +436,7 @@ fn plan(planner: OldPlanner, from: Str, to: Str, options: Options) -> Text {
   proof hour_is_no_help(city, trip.first_request(), found.journeys)
   proof choices_are_unbeatable(city, trip, max_walking, unbeaten)
   proof menu_matches_every_rival(city, trip, max_walking, unbeaten.all, listed, options)
+  proof close_calls_are_real(city, trip, max_walking, unbeaten.all, listed, options, margin)
 
   audit.confirm(planner, trip, listed, fewest_minutes)
   fastest = fewest_minutes else fail NoJourney { max_rides: trip.max_rides, max_walking: none }
@@ -380,6 +450,7 @@ fn plan(planner: OldPlanner, from: Str, to: Str, options: Options) -> Text {
   }
 
   proof default_costs_no_time(city, trip, max_walking, found.journeys, unbeaten.all, fastest)
+  proof only_walking_costs_time(city, trip, max_walking, unbeaten.all, listed, fastest)
   left_out = menu.left_out(unbeaten, listed, options.spare, options.show, margin)
   report.menu_text(city, trip, max_walking, listed, left_out, listed[0].time - fastest)
 }

@@ -1,5 +1,5 @@
 // Cuts the choices down to a short menu.
-import ./choices { Choice, Choices }
+import ./choices { Choice, Choices, none_is_beaten }
 import ./close_calls { Margin }
 import ./network { Minutes }
 import ./travel { Progress }
@@ -13,30 +13,20 @@ pub type MenuSize = Int where it >= 1
 pub data LeftOut { count: Size, has_close_calls: Bool, needs_spare: Bool, needs_places: Bool }
   where (count > 0) == (has_close_calls or needs_spare or needs_places)
 
-// Against each of the others, every journey is cheaper, or faster, or has fewer changes.
-pub spec fn none_is_beaten(listed: [Choice]) -> Bool {
-  every i, one in listed {
-    every j, other in listed {
-      i == j
-        or one.journey.fare < other.journey.fare
-        or one.time < other.time
-        or one.journey.changes() < other.journey.changes()
-    }
-  }
-}
-
 // It takes at most `spare` longer than the fastest that was found.
 pub spec fn is_in_time(one: Choice, found: [Choice], spare: Int) -> Bool {
   every other in found { one.time <= other.time + spare }
 }
 
-// Two places are enough to match a rival's fare, and three to match its changes. A menu with a
-// place to spare has one journey that matches it in every way.
+// Two places are enough to match a rival's fare, and three to match its changes.
 pub spec fn matches(listed: [Choice], places: Int, rival: Progress) -> Bool {
   (places < 2 or any one in listed { one.journey.fare <= rival.fare })
     and (places < 3 or any one in listed { one.journey.changes() <= max(rival.rides - 1, 0) })
-    and (listed.size == places
-      or any one in listed { travel.is_no_worse(travel.cost_of(one), rival) })
+}
+
+// Only --close may take this journey out of the running, and only for a close rival.
+pub spec fn may_go(one: Choice, rivals: [Choice], margin: Margin) -> Bool {
+  margin.minutes > 0 and close_calls.has_close_rival(one, rivals, margin.minutes)
 }
 
 // It's the fastest, the cheapest or the one with fewest changes, once any tie is broken.
@@ -58,13 +48,21 @@ spec fn whole_cost(one: Choice) -> Int { one.journey.fare + 2 * one.time }
 // Returns up to `size` journeys, fastest first, that take at most `spare` longer than the fastest.
 pub fn choose(unbeaten: Choices, spare: Minutes, size: MenuSize, margin: Margin) -> List<Choice> {
   spec rivals = unbeaten.all.filter(one => is_in_time(one, unbeaten.all, spare))
+  spec contenders = close_calls.thin_out(within_spare(unbeaten, spare), margin)
 
   claim result.size <= size, none_is_beaten(result)
   claim every one in result { unbeaten.all.has(one) }
 
-  // Shortening the menu never loses the fastest journey.
+  // Shortening the menu never loses the fastest journey, except to a close rival. Even then, it
+  // keeps one that's as fast as the old planner's.
   claim every found in unbeaten.all {
-    any one in result { one.time <= found.time }
+    (any one in result { one.time <= found.time })
+      or (rivals.has(found) and may_go(found, rivals, margin) and margin.best_time != found.time)
+  }
+
+  // That's the only one that's listed in spite of a close rival.
+  claim every one in result {
+    not may_go(one, rivals, margin) or close_calls.is_only_fastest(one, result, margin)
   }
 
   // It keeps to the spare time, and is printed fastest first.
@@ -74,20 +72,27 @@ pub fn choose(unbeaten: Choices, spare: Minutes, size: MenuSize, margin: Margin)
   // Within that time, the second place goes to the cheapest, and the third to the fewest changes.
   claim every rival in rivals { matches(result, size, travel.cost_of(rival)) }
 
-  // A journey only loses its place on a full menu, and not to one that's just worse value.
-  claim every rival in rivals { result.has(rival) or result.size == size }
+  // A journey is only left out for a close rival, or on a full menu.
   claim every rival in rivals {
+    result.has(rival) or may_go(rival, rivals, margin) or result.size == size
+  }
+
+  // A contender only loses its place on a full menu, and not to one that's just worse value.
+  claim every rival in contenders { result.has(rival) or result.size == size }
+  claim every rival in contenders {
     result.has(rival) or every one in result {
-      is_best_at_something(one, rivals) or whole_cost(one) <= whole_cost(rival)
+      is_best_at_something(one, contenders) or whole_cost(one) <= whole_cost(rival)
     }
   }
 
   remaining = close_calls.thin_out(within_spare(unbeaten, spare), margin)
+  prove every rival in rivals { remaining.has(rival) or may_go(rival, rivals, margin) }
   fastest = remaining.min_by(one => (one.time, one.journey.fare)) else return []
   ranked = by_merit(remaining, fastest)
   placed = ranked.first_items(size)
-
-  placed.sorted_by(one => (one.time, one.journey.fare))
+  listed = placed.sorted_by(one => (one.time, one.journey.fare))
+  prove listed.size == size or every one in remaining { listed.has(one) }
+  listed
 }
 
 // `listed` is the menu that was chosen with these limits.
@@ -111,6 +116,7 @@ pub fn left_out(
 
 fn within_spare(unbeaten: Choices, spare: Minutes) -> List<Choice> {
   claim result == unbeaten.all.filter(one => is_in_time(one, unbeaten.all, spare))
+  claim none_is_beaten(result)
 
   fastest = unbeaten.all.min_by(one => one.time) else return []
   unbeaten.all.filter(one => one.time - fastest.time <= spare)

@@ -165,6 +165,26 @@ pub spec fn is_in_time(city: Network, trip: Trip, max_walking: Int, time: Int, s
   }
 }
 
+// A way that suits and is within `spare` costs less than this, has no more changes, and is at most
+// `close` minutes slower.
+pub spec fn is_undercut(
+  city: Network,
+  trip: Trip,
+  max_walking: Int,
+  cost: Progress,
+  spare: Int,
+  close: Int,
+) -> Bool {
+  any way: Way {
+    other = cost_of_way(trip, way)
+    suits(city, trip, max_walking, way)
+      and is_in_time(city, trip, max_walking, way.time, spare)
+      and other.fare < cost.fare
+      and max(other.rides - 1, 0) <= max(cost.rides - 1, 0)
+      and other.minutes <= cost.minutes + close
+  }
+}
+
 // It walks less than the way does, or as much and arrives no later.
 pub spec fn wins_tie(trip: Trip, one: Choice, way: Way) -> Bool {
   rival = after_way(trip, way)

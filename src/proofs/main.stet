@@ -25,6 +25,129 @@ proof fn menu_matches_every_rival(
   }
 }
 
+// A choice that's cheaper and close behind is itself a way that suits.
+proof fn close_rival_is_a_way(
+  city: Network,
+  trip: Trip,
+  max_walking: Int,
+  found: [Choice],
+  one: Choice,
+  cost: Progress,
+  options: Options,
+) {
+  spec rivals = found.filter(each => menu.is_in_time(each, found, options.spare))
+
+  require travel.has_every_bargain(city, trip, max_walking, found)
+  require travel.is_no_worse(travel.cost_of(one), cost)
+  require close_calls.has_close_rival(one, rivals, options.close)
+
+  claim travel.is_undercut(city, trip, max_walking, cost, options.spare, options.close)
+
+  prove every other in rivals {
+    travel.suits(city, trip, max_walking, travel.way_of(other))
+      and travel.cost_of_way(trip, travel.way_of(other)) == travel.cost_of(other)
+      and travel.is_in_time(city, trip, max_walking, other.time, options.spare)
+  }
+}
+
+// A way that's cheaper and close behind is no better than some choice, which is close behind too.
+proof fn close_way_is_a_rival(
+  city: Network,
+  trip: Trip,
+  max_walking: Int,
+  found: [Choice],
+  one: Choice,
+  options: Options,
+) {
+  spec rivals = found.filter(each => menu.is_in_time(each, found, options.spare))
+
+  require travel.has_every_bargain(city, trip, max_walking, found)
+  require is_close_call(city, trip, max_walking, travel.cost_of(one), options)
+
+  claim close_calls.has_close_rival(one, rivals, options.close)
+
+  ways_have_rivals(city, trip, max_walking, found, options.spare)
+}
+
+// A way that suits and is in time is no better than a choice that's in time.
+proof fn ways_have_rivals(
+  city: Network,
+  trip: Trip,
+  max_walking: Int,
+  found: [Choice],
+  spare: Int,
+) {
+  spec rivals = found.filter(each => menu.is_in_time(each, found, spare))
+
+  require travel.has_every_bargain(city, trip, max_walking, found)
+
+  claim every way: Way {
+    if travel.suits(city, trip, max_walking, way)
+        and travel.is_in_time(city, trip, max_walking, way.time, spare) {
+      any one in rivals {
+        travel.is_no_worse(travel.cost_of(one), travel.cost_of_way(trip, way))
+      }
+    }
+  }
+}
+
+// So what the menu does about close rivals among the choices, it does about all the ways that suit.
+proof fn close_calls_are_real(
+  city: Network,
+  trip: Trip,
+  max_walking: Int,
+  found: [Choice],
+  listed: [Choice],
+  options: Options,
+  margin: Margin,
+) {
+  spec rivals = found.filter(one => menu.is_in_time(one, found, options.spare))
+
+  require travel.has_every_bargain(city, trip, max_walking, found), margin.minutes == options.close
+  require every one in found {
+    (any kept in listed { kept.time <= one.time }) or menu.may_go(one, rivals, margin)
+  }
+
+  require listed.size == options.show
+    or every one in rivals { listed.has(one) or menu.may_go(one, rivals, margin) }
+
+  require every one in listed {
+    not menu.may_go(one, rivals, margin) or close_calls.is_only_fastest(one, listed, margin)
+  }
+
+  claim is_as_fast_as_asked(city, trip, max_walking, listed, options)
+  claim listed.size == options.show
+    or lacks_only_close_calls(city, trip, max_walking, listed, options)
+
+  claim every one in listed {
+    if is_close_call(city, trip, max_walking, travel.cost_of(one), options) {
+      close_calls.is_only_fastest(one, listed, margin)
+    }
+  } by {
+    close_way_is_a_rival(city, trip, max_walking, found, one, options)
+  }
+
+  ways_have_rivals(city, trip, max_walking, found, options.spare)
+  prove every one in found {
+    every way: Way {
+      if menu.may_go(one, rivals, margin)
+          and travel.is_no_worse(travel.cost_of(one), travel.cost_of_way(trip, way)) {
+        is_close_call(city, trip, max_walking, travel.cost_of_way(trip, way), options)
+      }
+    }
+  } by {
+    close_rival_is_a_way(
+      city,
+      trip,
+      max_walking,
+      found,
+      one,
+      travel.cost_of_way(trip, way),
+      options,
+    )
+  }
+}
+
 // The journey that sets the default is a fastest way, and no other fastest way walks less.
 proof fn default_limit_is_right(city: Network, request: Request, found: [Journey], limit: Int) {
   require travel.is_whole_search(city, request, found)
@@ -226,4 +349,24 @@ proof fn default_costs_no_time(
   }
 
   choices_are_as_fast(city, trip, max_walking, found, choices)
+}
+
+// If a way that suits is as fast as the old planner's, so is a choice, and the menu keeps one.
+proof fn only_walking_costs_time(
+  city: Network,
+  trip: Trip,
+  max_walking: Int,
+  choices: [Choice],
+  listed: [Choice],
+  fastest: Int,
+) {
+  require travel.has_every_bargain(city, trip, max_walking, choices)
+  require every one in listed { fastest <= listed[0].time <= one.time }
+  require every kept in choices {
+    fastest < kept.time or any one in listed { one.time <= fastest }
+  }
+
+  claim listed.is_empty() or listed[0].time == fastest or every way: Way {
+    if travel.suits(city, trip, max_walking, way) { fastest < way.time }
+  }
 }
