@@ -50,25 +50,6 @@ proof fn close_rival_is_a_way(
   }
 }
 
-// A way that's cheaper and close behind is no better than some choice, which is close behind too.
-proof fn close_way_is_a_rival(
-  city: Network,
-  trip: Trip,
-  max_walking: Int,
-  found: [Choice],
-  one: Choice,
-  options: Options,
-) {
-  spec rivals = found.filter(each => menu.is_in_time(each, found, options.spare))
-
-  require travel.has_every_bargain(city, trip, max_walking, found)
-  require is_close_call(city, trip, max_walking, travel.cost_of(one), options)
-
-  claim close_calls.has_close_rival(one, rivals, options.close)
-
-  ways_have_rivals(city, trip, max_walking, found, options.spare)
-}
-
 // A way that suits and is in time is no better than a choice that's in time.
 proof fn ways_have_rivals(
   city: Network,
@@ -123,8 +104,6 @@ proof fn close_calls_are_real(
     if is_close_call(city, trip, max_walking, travel.cost_of(one), options) {
       close_calls.is_only_fastest(one, listed, margin)
     }
-  } by {
-    close_way_is_a_rival(city, trip, max_walking, found, one, options)
   }
 
   ways_have_rivals(city, trip, max_walking, found, options.spare)
