@@ -40,6 +40,10 @@ To be there by a given time, give `--by`. Each journey then has its own leaving 
 
 With `--by`, a journey's time runs from leaving until the deadline, however early it arrives. So on this page, "faster" then means leaving later. A journey may leave the day before, unless `--at` rules that out.
 
+To drop journeys that charge more to save only a few minutes, give `--close`. With `tmp/main plan bomas kencom --at 08:30 --close 3`, KSh 100 with a change is left out, since KSh 70 with none arrives just 3 minutes later. The place that it frees goes to the next in line, and a line below the journeys says to drop `--close` to see them all.
+
+`--close` never makes the menu slower than the old planner. If it would leave out every journey that's as fast as that one's, the cheapest of them stays. Where `--walk` has already ruled those out, it can leave out the fastest that remains.
+
 | Option | Meaning | Default |
 |-|-|-|
 | `--at HH:MM` | When you leave, or with `--by`, the earliest that you can | Now, in Nairobi, or with `--by`, no limit |
@@ -47,6 +51,7 @@ With `--by`, a journey's time runs from leaving until the deadline, however earl
 | `--rides N` | The most rides that you'll take | 4 |
 | `--walk MINUTES` | The most minutes on foot, with all of a journey's walks added up | 30, or the least that a fastest journey walks, if that's more |
 | `--spare MINUTES` | How much longer a journey may take than the fastest within those two limits | 45 |
+| `--close MINUTES` | Leaves out a journey if one within the limits above costs less, has no more changes, and is at most this much slower | 0, which leaves out nothing |
 | `--show N` | The most journeys to list | 5 |
 
 The menu is chosen as if journeys that walk more than the limit didn't exist. If that rules out every fastest journey, its last line says how much sooner you could arrive, or how much later you could leave, by raising `--walk`.
@@ -63,9 +68,10 @@ It exits with 1 if there's no journey within `--rides` and `--walk`, or if `--at
 - With `--by`, each can be made from its own leaving time, arrives by the deadline, and leaves no earlier than any `--at`. The ways to make the trip, below, are then all those that do so, at whatever minute they leave.
 - No listed journey is beaten on fare, time and changes together, by another on the menu or by any other way to make the trip within both limits. No way that ties with it on all three walks less, or walks as much and arrives sooner.
 - However you could make the trip within both limits, with any detours and pauses, the search finds a journey within them that's no dearer, no slower and has no more changes.
-- The menu is in order of time, and starts with a fastest possible journey within both limits. It lists at most `--show`, and none takes more than `--spare` longer than the first.
-- Of all the ways to make the trip within both limits and `--spare`, the menu has a cheapest if `--show` is at least 2, and one with fewest changes if it's at least 3.
-- An unbeaten journey within both limits and `--spare` is only left out when the menu is full. It never loses its place to one that's worse value, counting a minute as 2 shillings, unless that one is the fastest, the cheapest, or the fastest of those with fewest changes.
+- The menu is in order of time. It lists at most `--show`, and none takes more than `--spare` longer than the fastest possible journey within both limits. It starts with such a journey, unless `--walk` rules out the old planner's fastest and `--close` then leaves out the fastest that remain. It only advises more walking if no way within the limit is as fast as the old planner's.
+- Of all the ways to make the trip within both limits and `--spare`, the menu has a cheapest if `--show` is at least 2, and one with fewest changes if it's at least 3. That holds for any `--close`, which therefore never costs you money.
+- `--close` only leaves out a journey if another, within both limits and `--spare`, costs less, has no more changes and is at most that many minutes slower. At 0 it leaves out nothing. It leaves out every such journey, except for one that's the only journey on the menu as fast as the old planner's. That this is the cheapest of any that tie is only tested.
+- Any other unbeaten journey within both limits and `--spare` is only left out when the menu is full. It never loses its place to one that's worse value, counting a minute as 2 shillings, unless that one is the fastest, the cheapest, or the fastest with fewest changes, of those that `--close` leaves.
 - It only says that there's no journey within `--rides` or `--walk` if there's none at any hour. It blames `--walk` just when more walking would give one.
 - It only says that there's no journey by the deadline if there's one within both limits, but none in time. The arrival that it gives is the earliest within both, leaving at `--at`. It advises more walking just when that would meet the deadline. The words of both messages are only tested.
 - Apart from help and the list of stops, nothing but such a menu goes to standard output.
@@ -76,8 +82,9 @@ These proofs start once the command line has been parsed and the network loaded,
 
 **Only tested:**
 - The Go code, including Nairobi's rush hours and the network that it hands over. The search is compared with a slow model and with the old search on random towns, under several limits on walking, and with deadlines, for which the model tries leaving at every minute.
-- Parsing the command line, the defaults of `--rides`, `--spare` and `--show`, the time when there's no `--at`, and that each stop can be found by its name.
+- Parsing the command line, the defaults of `--rides`, `--spare`, `--close` and `--show`, the time when there's no `--at`, and that each stop can be found by its name.
 - That the check against the old module lets a right menu through, and that a run ends without a panic.
 - The menu's text. For every pair of Nairobi's stops, at one of nine times of day and with a few choices of options, test/menus.py follows each printed line across the network, and works out its time and fare again. It also checks the totals, the minutes on foot, the heading's limit, the labels, the fastest time, which journeys got a place, the advice at the end, and that the menu keeps to `--rides`, `--walk`, `--spare` and `--show`.
 - The text with `--by`. For every pair of stops, at one of seven deadlines, with and without `--at`, test/deadlines.py follows the printed lines in the same way, and sees that the only extra wait is for a fare to drop. It compares the menu, its advice and the messages for no journey with a search that works back from the deadline.
+- The text with `--close`, including which options its advice names. For 800 random trips, with `--at`, `--by` or both, test/close_calls.py follows the printed lines, and works out the menu and its advice again from the whole menu without `--close`.
 - That a menu with `--by` comes within a second. The slowest that was measured took 0.13 s, with every option at its largest.
