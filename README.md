@@ -61,24 +61,42 @@ Labels such as "cheapest" compare only the listed journeys, so there may be a ch
 It exits with 1 if there's no journey within `--rides` and `--walk`, or if `--at` is too late for `--by`, 2 for an unknown stop or a wrong option, and 3 if the old module disagrees with the menu.
 
 ## How sure it is
-**Proved,** for any network that the old module hands over (src/travel.stet says which journeys can be made on one):
-- The menu is for the stops, the `--at`, the `--by` and the `--rides` that were read from the command line.
-- Its limit on walking is `--walk`. Without that, it's 30, or if every fastest way within `--rides` walks more, the least that one of them walks.
-- Each listed journey can be made within both limits, on rides and on walking. Its totals equal the sums of its legs, and its minutes on foot the sum of its walks.
-- With `--by`, each can be made from its own leaving time, arrives by the deadline, and leaves no earlier than any `--at`. The ways to make the trip, below, are then all those that do so, at whatever minute they leave.
-- No listed journey is beaten on fare, time and changes together, by another on the menu or by any other way to make the trip within both limits. No way that ties with it on all three walks less, or walks as much and arrives sooner.
-- However you could make the trip within both limits, with any detours and pauses, the search finds a journey within them that's no dearer, no slower and has no more changes.
-- The menu is in order of time. It lists at most `--show`, and none takes more than `--spare` longer than the fastest possible journey within both limits. It starts with such a journey, unless `--walk` rules out the old planner's fastest and `--close` then leaves out the fastest that remain. It only advises more walking if no way within the limit is as fast as the old planner's.
-- Of all the ways to make the trip within both limits and `--spare`, the menu has a cheapest if `--show` is at least 2, and one with fewest changes if it's at least 3. That holds for any `--close`, which therefore never costs you money.
-- `--close` only leaves out a journey if another, within both limits and `--spare`, costs less, has no more changes and is at most that many minutes slower. At 0 it leaves out nothing. It leaves out every such journey, except for one that's the only journey on the menu as fast as the old planner's. That this is the cheapest of any that tie is only tested.
-- Any other unbeaten journey within both limits and `--spare` is only left out when the menu is full. It never loses its place to one that's worse value, counting a minute as 2 shillings, unless that one is the fastest, the cheapest, or the fastest with fewest changes, of those that `--close` leaves.
-- It only says that there's no journey within `--rides` or `--walk` if there's none at any hour. It blames `--walk` just when more walking would give one.
-- It only says that there's no journey by the deadline if there's one within both limits, but none in time. The arrival that it gives is the earliest within both, leaving at `--at`. It advises more walking just when that would meet the deadline. The words of both messages are only tested.
+The proofs hold for any network that the old module hands over, with its typical waits and ride times. They start once the command line has been parsed and the network loaded. They stop at the journeys and numbers that src/report.stet and the error messages put into words, so all wording is only tested. Nor do they say that a menu gets printed: they allow a run to hang, panic, or refuse a trip with exit code 2 or 3.
+
+Below, a *way* is any way to make the trip within `--rides` and the limit on walking, with any detours and pauses (src/travel.stet defines it). With `--by`, a way may leave at any minute, as long as it arrives by the deadline and doesn't leave before any `--at`.
+
+**Proved about each journey:**
+- It's for the stops and times that you gave, and is a way to make that trip. So it can really be made from its own leaving time, within your limits and by any deadline.
+- The limit on walking is `--walk`. Without that, it's 30, or just enough more to allow a fastest journey within `--rides`.
+- Its totals equal the sums of its legs, and its minutes on foot the sum of its walks.
+- No other way, listed or not, beats it on fare, time and changes together. Of the ways that tie with it on all three, none walks less, or walks as much and arrives sooner.
+
+**Proved about the menu:**
+- The search misses no bargain. For every way, it finds a journey that's no dearer, no slower and has no more changes. The menu is chosen from those.
+- The menu is in order of time, and lists at most `--show` journeys. None takes more than `--spare` longer than the fastest way.
+- It starts with a fastest way, unless `--walk` has ruled out the old planner's fastest and you give `--close`. Then the first journey can be slower than that way by more than `--close` minutes.
+- With `--show` of 2 or more, it has a cheapest of the ways within `--spare`. With 3 or more, it also has one with fewest changes. Both hold whatever `--close` is. With `--show 1`, though, `--close` can give you a dearer journey.
+- An unbeaten journey within `--spare` is only left out by `--close`, or because the menu is full.
+- Of the journeys that `--close` leaves, three may get a place whatever their value: the fastest, the cheapest, and the fastest with fewest changes. The other places go to the best value, counting a minute as 2 shillings.
 - Apart from help and the list of stops, nothing but such a menu goes to standard output.
 
-These proofs start once the command line has been parsed and the network loaded, and stop at the journeys and numbers that are handed to src/report.stet to be put into words. They don't say that a menu gets printed, since they allow a run to hang, panic, or refuse a trip with exit code 2 or 3.
+**Proved about `--close`:**
+- It only leaves out a journey if another way within `--spare` costs less, has no more changes and is at most that many minutes slower. That other way may itself be missing from the menu.
+- It leaves out every such journey, except one that's needed to keep the menu as fast as the old planner. If several could be that one, it's only tested that the cheapest stays.
+- At 0, it leaves out nothing.
 
-**Checked on every run,** since nothing can be proved about Go code: the old module gives each listed leg and total the same fare and time, from that journey's own leaving time. It also finds its own fastest trip, with no limit on walking. Without `--walk`, that trip takes exactly as long as the menu's fastest, so with `--by`, the first journey leaves just that long before the deadline. With it, the two differ by just the minutes that the menu says you'd gain. The check itself is proved: no menu is printed unless the old module gave those answers for that trip, and "no journey" is only put down to `--rides` alone if the old search found none. The network is also checked as it's loaded, for a free ride, a rush fare below the usual one, or a stop that doesn't exist.
+**Proved about the advice, and about having no journey:**
+- A menu only advises more walking if no way is as fast as the old planner's fastest.
+- "No journey within `--rides`" means that there's none at any hour. The message names `--walk` too just when more walking would give one.
+- "No journey by" the deadline means that there's a journey within both limits, but none in time. The arrival that it gives is the earliest within them, leaving at `--at`. It advises more walking just when that would meet the deadline.
+
+**Checked on every run,** since nothing can be proved about Go code:
+- The old module gives each listed leg and total the same fare and time, from that journey's own leaving time.
+- The old planner's fastest trip, which has no limit on walking, takes exactly as long as the menu's first journey. With `--walk`, the two differ by just the minutes that the menu says you'd gain.
+- If "no journey" is put down to `--rides` alone, the old planner found none either.
+- The network has no free ride, no rush fare below the usual one, and no ride or walk to a stop that doesn't exist.
+
+It's proved that no menu, and no such message, is printed unless the old module gave those answers for that trip.
 
 **Only tested:**
 - The Go code, including Nairobi's rush hours and the network that it hands over. The search is compared with a slow model and with the old search on random towns, under several limits on walking, and with deadlines, for which the model tries leaving at every minute.
