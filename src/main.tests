@@ -816,6 +816,121 @@ test "if --walk costs time already, the gain counts from the first that's left" 
   })
 }
 
+const nyayo_menu = """
+  Nyayo Stadium to Kangemi, leaving at 18:50, walking at most 5 min
+
+  1. KSh 170, 71 min, 3 changes, no walking, arriving at 20:01
+     18:50  Wait for route 33                       4 min
+     18:54  Ride route 33 to Bus Station           11 min  KSh 50
+     19:05  Wait for route 9                        4 min
+     19:09  Ride route 9 to Ngara                  11 min  KSh 30
+     19:20  Wait for route 45                       3 min
+     19:23  Ride route 45 to Odeon                  7 min  KSh 40
+     19:30  Wait for route 23                       3 min
+     19:33  Ride route 23 to Kangemi               28 min  KSh 50
+
+  Drop --close and raise --spare and --show to see 6 more journeys.
+
+  Raise --walk to arrive 12 min sooner.
+
+  """
+
+test "--close keeps the only place for the first journey" with scenarios {
+  with_tool(() => {
+    expect run_command("plan 'nyayo stadium' kangemi --at 18:50 --walk 5 --show 1 --close 15")
+      == CommandResult { stdout: nyayo_menu }
+  })
+}
+
+test "--close keeps the fastest journey within --walk, and the advice on walking" with scenarios {
+  with_tool(() => {
+    printed = run_command("plan eastleigh 'museum hill' --at 18:50 --walk 10 --close 8").stdout
+    expect printed.lines().filter(line => not line.is_empty() and not line.starts_with(" ")) == [
+      "Eastleigh to Museum Hill, leaving at 18:50, walking at most 10 min",
+      "1. KSh 140, 39 min, 2 changes, no walking, arriving at 19:29 (fastest)",
+      "2. KSh 90, 63 min, 2 changes, no walking, arriving at 19:53",
+      "3. KSh 80, 75 min, 2 changes, no walking, arriving at 20:05 (cheapest)",
+      "Drop --close and raise --show to see 3 more journeys.",
+      "Raise --walk to arrive 6 min sooner.",
+    ]
+  })
+}
+
+const latest_start_menu = """
+  Bomas to Kangemi, arriving by 07:30, walking at most 10 min
+
+  1. KSh 130, 84 min, 2 changes, no walking, leaving at 06:06, arriving at 07:30 (leaves latest)
+     06:06  Wait for route 24                      12 min
+     06:18  Ride route 24 to Karen                 15 min  KSh 30
+     06:33  Wait for route 111                      5 min
+     06:38  Ride route 111 to Dagoretti Corner     16 min  KSh 70
+     06:54  Wait for route 102                     11 min
+     07:05  Ride route 102 to Kangemi              25 min  KSh 30
+
+  2. KSh 100, 84 min, 2 changes, no walking, leaving at 05:57, arriving at 07:21 (cheapest)
+     05:57  Wait for route 24                      12 min
+     06:09  Ride route 24 to Karen                 15 min  KSh 30
+     06:24  Wait for route 111                      5 min
+     06:29  Ride route 111 to Dagoretti Corner     16 min  KSh 40
+     06:45  Wait for route 102                     11 min
+     06:56  Ride route 102 to Kangemi              25 min  KSh 30
+
+  Raise --walk to leave 2 min later.
+
+  """
+
+test "--close keeps the journey that leaves latest, and doesn't count it" with scenarios {
+  with_tool(() => {
+    expect run_command("plan bomas kangemi --by 07:30 --walk 10 --close 10")
+      == CommandResult { stdout: latest_start_menu }
+  })
+}
+
+const parklands_menu = """
+  Umoja to Parklands, arriving by 09:39, walking at most 15 min
+
+  1. KSh 130, 81 min, 3 changes, no walking, leaving at 08:18, arriving at 09:39 (leaves latest)
+     08:18  Wait for route 60                       5 min
+     08:23  Ride route 60 to Gikomba               33 min  KSh 60
+     08:56  Wait for route 58                       4 min
+     09:00  Ride route 58 to Bus Station            9 min  KSh 20
+     09:09  Wait for route 9                        4 min
+     09:13  Ride route 9 to Ngara                  11 min  KSh 20
+     09:24  Wait for route 11                       7 min
+     09:31  Ride route 11 to Parklands              8 min  KSh 30
+
+  2. KSh 140, 81 min, 2 changes, 7 min on foot, leaving at 08:18, arriving at 09:39 (leaves latest, fewest changes)
+     08:18  Wait for route 60                       5 min
+     08:23  Ride route 60 to Donholm                8 min  KSh 30
+     08:31  Wait for route 34                       9 min
+     08:40  Ride route 34 to Kencom                30 min  KSh 70
+     09:10  Walk to Odeon                           7 min
+     09:17  Wait for route 11                       7 min
+     09:24  Ride route 11 to Parklands             15 min  KSh 40
+
+  3. KSh 120, 89 min, 3 changes, 15 min on foot, leaving at 08:10, arriving at 09:39 (cheapest)
+     08:10  Wait for route 60                       5 min
+     08:15  Ride route 60 to City Stadium          26 min  KSh 50
+     08:41  Walk to Gikomba                        15 min
+     08:56  Wait for route 58                       4 min
+     09:00  Ride route 58 to Bus Station            9 min  KSh 20
+     09:09  Wait for route 9                        4 min
+     09:13  Ride route 9 to Ngara                  11 min  KSh 20
+     09:24  Wait for route 11                       7 min
+     09:31  Ride route 11 to Parklands              8 min  KSh 30
+
+  Raise --spare and --show to see 4 more journeys.
+
+  """
+
+test "--close keeps the cheaper of two journeys that leave latest" with scenarios {
+  with_tool(() => {
+    trip = "plan umoja parklands --by 09:39 --walk 15 --close 8"
+    expect run_command("{trip} --show 1").stdout.contains("\n1. KSh 130, 81 min")
+    expect run_command(trip) == CommandResult { stdout: parklands_menu }
+  })
+}
+
 test "--close is written and refused as --spare is" with scenarios {
   with_tool(() => {
     trip = "plan bomas kencom --at 08:30"
