@@ -45,6 +45,11 @@ claim before report.menu_text(city, trip, max_walking, listed, _, _) {
   }
 }
 
+// **The first journey is a fastest way that suits,** and a cheapest of those, whatever --close is.
+claim before report.menu_text(city, trip, max_walking, listed, _, _) {
+  travel.comes_first(city, trip, max_walking, listed[0])
+}
+
 // No way that suits is faster than all that are listed, unless --close leaves it out.
 claim before report.menu_text(city, trip, max_walking, listed, _, _) {
   any cli.read<Command> returned :plan(_, _, options) {

@@ -95,6 +95,15 @@ pub fn choose(unbeaten: Choices, spare: Minutes, size: MenuSize, margin: Margin)
   listed
 }
 
+// **--close changes neither the first journey nor the cheapest fare,** whatever the other limits.
+pub proof fn close_does_no_harm(unbeaten: Choices, spare: Minutes, size: MenuSize, margin: Margin) {
+  spec usual = choose(unbeaten, spare, size, Margin { ..margin, minutes: 0 })
+  spec thinned = choose(unbeaten, spare, size, margin)
+
+  claim thinned.first() == usual.first()
+  claim thinned.map(one => one.journey.fare).min() == usual.map(one => one.journey.fare).min()
+}
+
 // `listed` is the menu that was chosen with these limits.
 pub fn left_out(
   unbeaten: Choices,

@@ -165,6 +165,15 @@ pub spec fn is_in_time(city: Network, trip: Trip, max_walking: Int, time: Int, s
   }
 }
 
+// No way that suits is faster than this choice, or as fast and cheaper.
+pub spec fn comes_first(city: Network, trip: Trip, max_walking: Int, one: Choice) -> Bool {
+  every way: Way {
+    if suits(city, trip, max_walking, way) {
+      (one.time, one.journey.fare) <= (way.time, after_way(trip, way).fare)
+    }
+  }
+}
+
 // A way that suits and is within `spare` costs less than this, has no more changes, and is at most
 // `close` minutes slower.
 pub spec fn is_undercut(
