@@ -1,8 +1,7 @@
 # Notes
 
 ## Open questions
-- May `--close` leave out the fastest journey? By its ticket it would, whenever a cheaper one is close behind, but that breaks rule 1, which the ticket doesn't name. So the rule wins, on just those menus: one fastest journey stays, even though a cheaper one is close. If it should go too, rule 1 and SPEC.md have to change.
-- Should `--close` also keep the fastest journey within `--walk`, when that limit has already ruled out the old planner's fastest? Rule 1 holds either way, since the menu says what I'd gain, so the ticket is followed, and that journey can be left out.
+None.
 
 ## Rules that must always hold
 A journey's time is its minutes. With `--by`, it runs from leaving until the deadline, however early the journey arrives, so "faster" means leaving later, here and below.
@@ -15,8 +14,9 @@ A journey's time is its minutes. With `--by`, it runs from leaving until the dea
 6. No journey on my menu walks more than the limit, and its minutes on foot are the sum of its walks.
 7. With `--by`, every journey on my menu arrives by the deadline, and leaves no earlier than any `--at`.
 8. `--close` only ever leaves out a journey for a cheaper one that has no more changes and is at most that many minutes slower.
-9. `--close` never costs me money: with `--show` of 2 or more, my menu's cheapest fare is the same as without it.
+9. `--close` never costs me money: whatever `--show` is, my menu's cheapest fare is the same as without it.
 10. Without `--close`, or with `--close 0`, no journey is left out for being close to another.
+11. My first journey is the same with `--close` as without it, and so is what the menu says I'd gain by walking more.
 
 ## Other rules
 - Routes run all day in both directions, with the same waits and ride times, and every day has the same rush hours.
@@ -30,8 +30,7 @@ A journey's time is its minutes. With `--by`, it runs from leaving until the dea
 - Waiting for rush hour to end is offered, however little it saves. With `--by`, so is leaving earlier, and there's no limit on how much earlier but `--at`.
 - With both `--at` and `--by`, the deadline is the first such time at or after `--at`, so if they're the same minute, there's no time to travel. Journeys that leave before `--at` beat nothing, and the advice doesn't count them.
 - `--close` leaves out a journey if another costs less, has no more changes and is at most that many minutes slower. The other has to be unbeaten, and within `--rides`, the limit on walking, `--spare` and any `--at`. It counts even if it's itself left out, by `--close` or for lack of a place.
-- If that would leave out every journey that's as fast as the old planner's, the cheapest of them stays, and doesn't count as left out by `--close`. If one of them stays anyway, the others get no such favor.
-- `--spare` counts from the fastest journey within the limits even if `--close` leaves that one out.
+- The journey that comes first always stays, and doesn't count as left out by `--close`. It's the fastest within my limits, or the cheapest of several that are as fast. Any other that's just as fast gets no such favor.
 - Among the journeys within `--spare` that `--close` leaves, places on the menu go to the fastest, the cheapest, the one with fewest changes, and then the best value, counting a minute as 2 shillings. Of those with fewest changes, the faster gets that place. Of two that are equal value, either may get the last.
 - The menu is printed fastest first. Its labels, such as "cheapest", compare only the listed journeys, and one that would fit them all is left off.
 - If unbeaten journeys are left out, a line below the journeys counts them, and names just what has to change to list them all. It begins with "Drop --close" if `--close` left any out, even one that wouldn't have had a place. It says to raise `--spare`, `--show` or both just when it would without `--close`.

@@ -42,7 +42,7 @@ With `--by`, a journey's time runs from leaving until the deadline, however earl
 
 To drop journeys that charge more to save only a few minutes, give `--close`. With `tmp/main plan bomas kencom --at 08:30 --close 3`, KSh 100 with a change is left out, since KSh 70 with none arrives just 3 minutes later. The place that it frees goes to the next in line, and a line below the journeys says to drop `--close` to see them all.
 
-`--close` never makes the menu slower than the old planner. If it would leave out every journey that's as fast as that one's, the cheapest of them stays. Where `--walk` has already ruled those out, it can leave out the fastest that remains.
+`--close` never leaves out the journey that comes first without it: the fastest within your limits, or the cheapest of several that are as fast. Nor does it raise the menu's cheapest fare.
 
 | Option | Meaning | Default |
 |-|-|-|
@@ -51,7 +51,7 @@ To drop journeys that charge more to save only a few minutes, give `--close`. Wi
 | `--rides N` | The most rides that you'll take | 4 |
 | `--walk MINUTES` | The most minutes on foot, with all of a journey's walks added up | 30, or the least that a fastest journey walks, if that's more |
 | `--spare MINUTES` | How much longer a journey may take than the fastest within those two limits | 45 |
-| `--close MINUTES` | Leaves out a journey if one within the limits above costs less, has no more changes, and is at most this much slower | 0, which leaves out nothing |
+| `--close MINUTES` | Leaves out any journey but the first if one within the limits above costs less, has no more changes, and is at most this much slower | 0, which leaves out nothing |
 | `--show N` | The most journeys to list | 5 |
 
 The menu is chosen as if journeys that walk more than the limit didn't exist. If that rules out every fastest journey, its last line says how much sooner you could arrive, or how much later you could leave, by raising `--walk`.
@@ -74,15 +74,17 @@ Below, a *way* is any way to make the trip within `--rides` and the limit on wal
 **Proved about the menu:**
 - The search misses no bargain. For every way, it finds a journey that's no dearer, no slower and has no more changes. The menu is chosen from those.
 - The menu is in order of time, and lists at most `--show` journeys. None takes more than `--spare` longer than the fastest way.
-- It starts with a fastest way, unless `--walk` has ruled out the old planner's fastest and you give `--close`. Then the first journey can be slower than that way by more than `--close` minutes.
-- With `--show` of 2 or more, it has a cheapest of the ways within `--spare`. With 3 or more, it also has one with fewest changes. Both hold whatever `--close` is. With `--show 1`, though, `--close` can give you a dearer journey.
+- It starts with a fastest way, and a cheapest of those, whatever `--close` is.
+- With `--show` of 2 or more, it has a cheapest of the ways within `--spare`. With 3 or more, it also has one with fewest changes. Both hold whatever `--close` is.
 - An unbeaten journey within `--spare` is only left out by `--close`, or because the menu is full.
 - Of the journeys that `--close` leaves, three may get a place whatever their value: the fastest, the cheapest, and the fastest with fewest changes. The other places go to the best value, counting a minute as 2 shillings.
 - Apart from help and the list of stops, nothing but such a menu goes to standard output.
 
 **Proved about `--close`:**
 - It only leaves out a journey if another way within `--spare` costs less, has no more changes and is at most that many minutes slower. That other way may itself be missing from the menu.
-- It leaves out every such journey, except one that's needed to keep the menu as fast as the old planner. If several could be that one, it's only tested that the cheapest stays.
+- It leaves out every such journey, except the first.
+- Your first journey is the same as without it, and so are the minutes that you'd gain by walking more.
+- Whatever `--show` is, the menu's cheapest fare is the same as without it.
 - At 0, it leaves out nothing.
 
 **Proved about the advice, and about having no journey:**

@@ -78,3 +78,10 @@ pub spec fn none_is_beaten(listed: [Choice]) -> Bool {
     }
   }
 }
+
+// None of the others is faster, or as fast and cheaper.
+pub spec fn comes_first(one: Choice, others: [Choice]) -> Bool {
+  every other in others {
+    (one.time, one.journey.fare) <= (other.time, other.journey.fare)
+  }
+}

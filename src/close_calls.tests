@@ -1,9 +1,8 @@
 import ./journey { Journey, Leg }
 import ./samples { Totals, by_minutes, choices_of, journey_with, journeys_of, totals }
 
-// The old planner's fastest takes 30 minutes.
 fn remaining(offers: [Totals], minutes: Minutes) -> List<Totals> {
-  totals(journeys_of(thin_out(choices_of(offers).all, Margin { minutes, best_time: 30 })))
+  totals(journeys_of(thin_out(choices_of(offers).all, minutes)))
 }
 
 const fastest = (30, 200, 1)
@@ -26,33 +25,36 @@ test "a journey that's left out still undercuts another" {
 
 test "a walk undercuts a ride" {
   walk = Journey.starting_at(0).then(Leg { to: 1, moving: 42 })
-  rivals = by_minutes([journey_with(((40, 20, 1), 0)), walk])
-  expect journeys_of(thin_out(rivals, Margin { minutes: 2, best_time: 30 })) == [walk]
+  first = journey_with((fastest, 0))
+  rivals = by_minutes([first, journey_with(((40, 20, 1), 0)), walk])
+  expect journeys_of(thin_out(rivals, 2)) == [first, walk]
 }
 
 test "a journey is judged by its time, however few its minutes" {
+  first = Choice { journey: journey_with((fastest, 0)), time: 30 }
   late = Choice { journey: journey_with(((40, 100, 1), 0)), time: 40 }
   early = Choice { journey: journey_with(((20, 50, 1), 0)), time: 45 }
-  expect thin_out([late, early], Margin { minutes: 4, best_time: 30 }) == [late, early]
-  expect thin_out([late, early], Margin { minutes: 5, best_time: 30 }) == [early]
+  expect thin_out([first, late, early], 4) == [first, late, early]
+  expect thin_out([first, late, early], 5) == [first, early]
 }
 
-test "the only journey that's as fast as the old planner's stays" {
+test "the fastest journey stays, wherever it is among the rivals" {
   offers = [fastest, (31, 100, 1), (32, 90, 1)]
   expect remaining(offers, each(1, Int.max_value())) == [fastest, (32, 90, 1)]
+  expect remaining(offers.reversed(), 1) == [(32, 90, 1), fastest]
 }
 
 test "of two that are as fast, the cheaper stays if both are undercut" {
   expect remaining([fastest, (30, 150, 2), (31, 100, 1)], 1) == [(30, 150, 2), (31, 100, 1)]
 }
 
-test "of two that are as fast, one is left out if the other stays anyway" {
-  expect remaining([fastest, (30, 150, 2), (31, 100, 2)], 1) == [fastest, (31, 100, 2)]
+test "of two that are as fast, the cheaper stays even if the dearer isn't undercut" {
+  offers = [fastest, (30, 150, 2), (31, 100, 2)]
+  expect remaining(offers, 1) == offers
+}
+
+test "of two that are as fast, the dearer is left out like any other" {
   expect remaining([fastest, (30, 150, 2), (31, 160, 1)], 1) == [(30, 150, 2), (31, 160, 1)]
 }
 
-test "the fastest rival can be left out if it's slower than the old planner's already" {
-  expect remaining([(31, 200, 1), (32, 100, 1)], 1) == [(32, 100, 1)]
-}
-
-expect thin_out([], Margin { minutes: 5, best_time: none }) == []
+expect thin_out([], 5) == []

@@ -6,7 +6,7 @@ import system
 import time
 import ./audit { Disagreement }
 import ./choices { Choice, Choices }
-import ./close_calls { Margin }
+import ./close_calls
 import ./deadline
 import ./journey { Journey, Leg, Request }
 import ./menu { MenuSize }
@@ -50,15 +50,7 @@ claim before report.menu_text(city, trip, max_walking, listed, _, _) {
   travel.comes_first(city, trip, max_walking, listed[0])
 }
 
-// No way that suits is faster than all that are listed, unless --close leaves it out.
-claim before report.menu_text(city, trip, max_walking, listed, _, _) {
-  any cli.read<Command> returned :plan(_, _, options) {
-    is_as_fast_as_asked(city, trip, max_walking, listed, options)
-  }
-}
-
-// It only advises more walking if no way that suits is as fast as the old planner's. So --close
-// alone never makes a menu slower than that.
+// It only advises more walking if no way that suits is as fast as the old planner's.
 claim before report.menu_text(city, trip, max_walking, listed, _, delay) {
   delay == 0 or every way: Way {
     if travel.suits(city, trip, max_walking, way) { listed[0].time - delay < way.time }
@@ -73,12 +65,11 @@ claim before report.menu_text(city, trip, max_walking, listed, _, _) {
   }
 }
 
-// It leaves out all such journeys, but for one that alone is as fast as the old planner's.
-claim before report.menu_text(city, trip, max_walking, listed, _, delay) {
+// It leaves out all such journeys, but for the one that comes first.
+claim before report.menu_text(city, trip, max_walking, listed, _, _) {
   any cli.read<Command> returned :plan(_, _, options) {
     every one in listed {
-      not is_close_call(city, trip, max_walking, travel.cost_of(one), options)
-        or (delay == 0 and every other in listed { other == one or one.time < other.time })
+      one == listed[0] or not is_close_call(city, trip, max_walking, travel.cost_of(one), options)
     }
   }
 }
@@ -94,8 +85,8 @@ claim before report.menu_text(city, trip, _, _, _, _) { was_requested(city, trip
 // It's the one that was chosen from that trip's search, and says how many it leaves out.
 claim before report.menu_text(city, trip, max_walking, listed, left_out, _) {
   any cli.read<Command> returned :plan(_, _, options) {
-    any menu.choose(unbeaten, spare, show, margin) returned chosen {
-      (chosen, spare, show, margin.minutes) == (listed, options.spare, options.show, options.close)
+    any menu.choose(unbeaten, spare, show, close) returned chosen {
+      (chosen, spare, show, close) == (listed, options.spare, options.show, options.close)
         and were_searched_for(city, trip, max_walking, unbeaten)
         and listed.size + left_out.count == unbeaten.all.size
     }
@@ -311,21 +302,6 @@ spec fn is_close_call(
     and travel.is_undercut(city, trip, max_walking, cost, options.spare, options.close)
 }
 
-spec fn is_as_fast_as_asked(
-  city: Network,
-  trip: Trip,
-  max_walking: Int,
-  listed: [Choice],
-  options: Options,
-) -> Bool {
-  every way: Way {
-    if travel.suits(city, trip, max_walking, way) {
-      (any one in listed { one.time <= way.time })
-        or is_close_call(city, trip, max_walking, travel.cost_of_way(trip, way), options)
-    }
-  }
-}
-
 spec fn lacks_only_close_calls(
   city: Network,
   trip: Trip,
@@ -434,15 +410,14 @@ fn plan(planner: OldPlanner, from: Str, to: Str, options: Options) -> Text {
     Choices.within(found, max_walking)
   }
 
-  fewest_minutes = found.fewest_minutes()
-  margin = Margin { minutes: options.close, best_time: fewest_minutes }
-  listed = menu.choose(unbeaten, options.spare, options.show, margin)
+  listed = menu.choose(unbeaten, options.spare, options.show, options.close)
   proof default_limit_is_right(city, trip.first_request(), found.journeys, max_walking)
   proof hour_is_no_help(city, trip.first_request(), found.journeys)
   proof choices_are_unbeatable(city, trip, max_walking, unbeaten)
   proof menu_matches_every_rival(city, trip, max_walking, unbeaten.all, listed, options)
-  proof close_calls_are_real(city, trip, max_walking, unbeaten.all, listed, options, margin)
+  proof close_calls_are_real(city, trip, max_walking, unbeaten.all, listed, options)
 
+  fewest_minutes = found.fewest_minutes()
   audit.confirm(planner, trip, listed, fewest_minutes)
   fastest = fewest_minutes else fail NoJourney { max_rides: trip.max_rides, max_walking: none }
   fastest_allowed = found.fewest_minutes_within(max_walking)
@@ -455,8 +430,7 @@ fn plan(planner: OldPlanner, from: Str, to: Str, options: Options) -> Text {
   }
 
   proof default_costs_no_time(city, trip, max_walking, found.journeys, unbeaten.all, fastest)
-  proof only_walking_costs_time(city, trip, max_walking, unbeaten.all, listed, fastest)
-  left_out = menu.left_out(unbeaten, listed, options.spare, options.show, margin)
+  left_out = menu.left_out(unbeaten, listed, options.spare, options.show, options.close)
   report.menu_text(city, trip, max_walking, listed, left_out, listed[0].time - fastest)
 }
 

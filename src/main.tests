@@ -800,17 +800,19 @@ test "--close never makes a menu slower than the old planner" with scenarios {
         and whole.stdout.contains("2. KSh 20, 28 min")
       expect run_command("{trip} --close 8") == whole
     }
+
+    expect run_command("plan 'bus station' 'city stadium' --at 12:00 --close 8")
+      == CommandResult { stdout: stadium_menu }
   })
 }
 
-test "if --walk costs time already, the gain counts from the first that's left" with scenarios {
+test "if --walk costs time already, --close costs no more" with scenarios {
   with_tool(() => {
     trip = "plan kibera westlands --at 12:00 --close 11"
     printed = run_command("{trip} --walk 9").stdout
-    expect printed.contains("\n1. KSh 120, 94 min")
-    expect printed.ends_with(
-      "\n\nDrop --close to see 1 more journey.\n\nRaise --walk to arrive 36 min sooner.\n"
-    )
+    expect printed.contains("\n1. KSh 130, 83 min") and printed.contains("\n2. KSh 120, 94 min")
+    expect printed.ends_with("\n\nRaise --walk to arrive 25 min sooner.\n")
+    expect printed == run_command("plan kibera westlands --at 12:00 --walk 9").stdout
 
     expect run_command("{trip} --walk 999").stdout.contains("\n1. KSh 70, 58 min")
   })

@@ -1,6 +1,8 @@
 // Cuts the choices down to a short menu.
-import ./choices { Choice, Choices, none_is_beaten }
-import ./close_calls { Margin }
+part proofs/menu
+
+import ./choices { Choice, Choices, comes_first, none_is_beaten }
+import ./close_calls
 import ./network { Minutes }
 import ./travel { Progress }
 
@@ -25,15 +27,13 @@ pub spec fn matches(listed: [Choice], places: Int, rival: Progress) -> Bool {
 }
 
 // Only --close may take this journey out of the running, and only for a close rival.
-pub spec fn may_go(one: Choice, rivals: [Choice], margin: Margin) -> Bool {
-  margin.minutes > 0 and close_calls.has_close_rival(one, rivals, margin.minutes)
+pub spec fn may_go(one: Choice, rivals: [Choice], close: Minutes) -> Bool {
+  close > 0 and close_calls.has_close_rival(one, rivals, close)
 }
 
 // It's the fastest, the cheapest or the one with fewest changes, once any tie is broken.
 spec fn is_best_at_something(one: Choice, rivals: [Choice]) -> Bool {
-  (every rival in rivals {
-    (one.time, one.journey.fare) <= (rival.time, rival.journey.fare)
-  })
+  comes_first(one, rivals)
     or (every rival in rivals {
       (one.journey.fare, one.time) <= (rival.journey.fare, rival.time)
     })
@@ -46,24 +46,18 @@ spec fn is_best_at_something(one: Choice, rivals: [Choice]) -> Bool {
 spec fn whole_cost(one: Choice) -> Int { one.journey.fare + 2 * one.time }
 
 // Returns up to `size` journeys, fastest first, that take at most `spare` longer than the fastest.
-pub fn choose(unbeaten: Choices, spare: Minutes, size: MenuSize, margin: Margin) -> List<Choice> {
+pub fn choose(unbeaten: Choices, spare: Minutes, size: MenuSize, close: Minutes) -> List<Choice> {
   spec rivals = unbeaten.all.filter(one => is_in_time(one, unbeaten.all, spare))
-  spec contenders = close_calls.thin_out(within_spare(unbeaten, spare), margin)
+  spec contenders = close_calls.thin_out(within_spare(unbeaten, spare), close)
 
   claim result.size <= size, none_is_beaten(result)
   claim every one in result { unbeaten.all.has(one) }
 
-  // Shortening the menu never loses the fastest journey, except to a close rival. Even then, it
-  // keeps one that's as fast as the old planner's.
-  claim every found in unbeaten.all {
-    (any one in result { one.time <= found.time })
-      or (rivals.has(found) and may_go(found, rivals, margin) and margin.best_time != found.time)
-  }
+  // Shortening the menu never loses the journey that comes first.
+  claim unbeaten.all.is_empty() or (result.size > 0 and comes_first(result[0], unbeaten.all))
 
   // That's the only one that's listed in spite of a close rival.
-  claim every one in result {
-    not may_go(one, rivals, margin) or close_calls.is_only_fastest(one, result, margin)
-  }
+  claim every one in result { one == result[0] or not may_go(one, rivals, close) }
 
   // It keeps to the spare time, and is printed fastest first.
   claim every one in result { is_in_time(one, unbeaten.all, spare) }
@@ -74,7 +68,7 @@ pub fn choose(unbeaten: Choices, spare: Minutes, size: MenuSize, margin: Margin)
 
   // A journey is only left out for a close rival, or on a full menu.
   claim every rival in rivals {
-    result.has(rival) or may_go(rival, rivals, margin) or result.size == size
+    result.has(rival) or may_go(rival, rivals, close) or result.size == size
   }
 
   // A contender only loses its place on a full menu, and not to one that's just worse value.
@@ -85,23 +79,39 @@ pub fn choose(unbeaten: Choices, spare: Minutes, size: MenuSize, margin: Margin)
     }
   }
 
-  remaining = close_calls.thin_out(within_spare(unbeaten, spare), margin)
-  prove every rival in rivals { remaining.has(rival) or may_go(rival, rivals, margin) }
+  remaining = close_calls.thin_out(within_spare(unbeaten, spare), close)
+  prove every rival in rivals { remaining.has(rival) or may_go(rival, rivals, close) }
   fastest = remaining.min_by(one => (one.time, one.journey.fare)) else return []
+  proof first_remains(unbeaten.all, spare, close, remaining, fastest)
   ranked = by_merit(remaining, fastest)
   placed = ranked.first_items(size)
   listed = placed.sorted_by(one => (one.time, one.journey.fare))
+  prove listed[0] == fastest by { prove listed.has(fastest) }
   prove listed.size == size or every one in remaining { listed.has(one) }
   listed
 }
 
 // **--close changes neither the first journey nor the cheapest fare,** whatever the other limits.
-pub proof fn close_does_no_harm(unbeaten: Choices, spare: Minutes, size: MenuSize, margin: Margin) {
-  spec usual = choose(unbeaten, spare, size, Margin { ..margin, minutes: 0 })
-  spec thinned = choose(unbeaten, spare, size, margin)
+pub proof fn close_does_no_harm(unbeaten: Choices, spare: Minutes, size: MenuSize, close: Minutes) {
+  spec usual = choose(unbeaten, spare, size, close: 0)
+  spec thinned = choose(unbeaten, spare, size, close)
 
   claim thinned.first() == usual.first()
   claim thinned.map(one => one.journey.fare).min() == usual.map(one => one.journey.fare).min()
+
+  prove every one in usual {
+    unbeaten.all.has(one) and is_in_time(one, unbeaten.all, spare)
+  }
+
+  prove every one in thinned {
+    unbeaten.all.has(one) and is_in_time(one, unbeaten.all, spare)
+  }
+
+  prove every one in usual { matches(thinned, size, travel.cost_of(one)) }
+  prove every one in thinned { matches(usual, size, travel.cost_of(one)) }
+  prove thinned.first() == usual.first()
+  prove size > 1 or thinned == usual
+  lowest_fares_match(thinned, usual)
 }
 
 // `listed` is the menu that was chosen with these limits.
@@ -110,14 +120,14 @@ pub fn left_out(
   listed: [Choice],
   spare: Minutes,
   size: MenuSize,
-  margin: Margin,
+  close: Minutes,
 ) -> LeftOut {
   claim listed.size + result.count == unbeaten.all.size
 
   in_time = within_spare(unbeaten, spare)
   LeftOut {
     count: unbeaten.all.size - listed.size,
-    has_close_calls: close_calls.thin_out(in_time, margin).size < in_time.size,
+    has_close_calls: close_calls.thin_out(in_time, close).size < in_time.size,
     needs_spare: in_time.size < unbeaten.all.size,
     needs_places: unbeaten.all.size > size,
   }
@@ -134,10 +144,7 @@ fn within_spare(unbeaten: Choices, spare: Minutes) -> List<Choice> {
 // Puts the fastest first, then the cheapest, then the one with fewest changes, and then the rest by
 // their value for money.
 fn by_merit(journeys: [Choice], fastest: Choice) -> List<Choice> {
-  proved require none_is_beaten(journeys), journeys.has(fastest)
-  proved require every one in journeys {
-    (fastest.time, fastest.journey.fare) <= (one.time, one.journey.fare)
-  }
+  proved require none_is_beaten(journeys), journeys.has(fastest), comes_first(fastest, journeys)
 
   claim is_permutation(result, journeys), result[0] == fastest
   claim any i in 0..min(2, result.size) {

@@ -5,11 +5,10 @@ const poor_value = (35, 195, 3)
 const good_value = (40, 100, 2)
 const simplest = (70, 150, 1)
 const cheapest = (90, 90, 2)
-const no_margin = Margin { minutes: 0, best_time: 30 }
 
 fn chosen(spare: Minutes, size: MenuSize) -> List<Totals> {
   unbeaten = choices_of([simplest, poor_value, cheapest, fastest, good_value])
-  totals(journeys_of(choose(unbeaten, spare, size, no_margin)))
+  totals(journeys_of(choose(unbeaten, spare, size, close: 0)))
 }
 
 test "places go to the fastest, the cheapest, the simplest and then the best value" {
@@ -28,7 +27,7 @@ test "a journey is left out if there isn't time for it" {
 
 test "of two that are fastest, the cheaper comes first" {
   unbeaten = choices_of([(30, 90, 1), (30, 80, 2)])
-  expect totals(journeys_of(choose(unbeaten, 0, 1, no_margin))) == [(30, 80, 2)]
+  expect totals(journeys_of(choose(unbeaten, 0, 1, close: 0))) == [(30, 80, 2)]
 }
 
 test "a journey is judged by its time, however few its minutes" {
@@ -37,16 +36,15 @@ test "a journey is judged by its time, however few its minutes" {
   var unbeaten = Choices.new()
   for offered in [early, late] { unbeaten.offer(offered) }
 
-  expect choose(unbeaten, 30, 2, no_margin) == [late, early]
-  expect choose(unbeaten, 29, 2, no_margin) == [late]
-    and choose(unbeaten, 30, 1, no_margin) == [late]
-  expect left_out(unbeaten, [late], 29, 2, no_margin).needs_spare
+  expect choose(unbeaten, 30, 2, close: 0) == [late, early]
+  expect choose(unbeaten, 29, 2, close: 0) == [late] and choose(unbeaten, 30, 1, close: 0) == [late]
+  expect left_out(unbeaten, [late], 29, 2, close: 0).needs_spare
 }
 
 // The third is better value than the second, and the fourth is worse.
 fn chosen_times(spare: Minutes, size: MenuSize, close: Minutes) -> List<Minutes> {
   unbeaten = choices_of([(30, 200, 1), (40, 125, 1), (50, 100, 1), (55, 99, 1), (90, 90, 1)])
-  choose(unbeaten, spare, size, Margin { minutes: close, best_time: 30 }).map(one => one.time)
+  choose(unbeaten, spare, size, close).map(one => one.time)
 }
 
 test "a freed place goes to the next in line, even if the cheaper journey then gets none" {
@@ -59,13 +57,12 @@ test "a journey beyond the spare time undercuts nothing" {
   expect chosen_times(25, 9, close: 5) == [30, 40, 55]
 }
 
-test "the spare time counts from the fastest, even if that's left out" {
+test "the fastest stays, and the spare time counts from it" {
   unbeaten = choices_of([(40, 200, 1), (42, 150, 1), (51, 100, 1)])
-  margin = Margin { minutes: 2, best_time: 30 }
-  listed = choose(unbeaten, 10, 3, margin)
-  expect totals(journeys_of(listed)) == [(42, 150, 1)]
-  expect left_out(unbeaten, listed, 10, 3, margin)
-    == LeftOut { count: 2, has_close_calls: true, needs_spare: true, needs_places: false }
+  listed = choose(unbeaten, 10, 3, close: 2)
+  expect totals(journeys_of(listed)) == [(40, 200, 1), (42, 150, 1)]
+  expect left_out(unbeaten, listed, 10, 3, close: 2)
+    == LeftOut { count: 1, has_close_calls: false, needs_spare: true, needs_places: false }
 }
 
-expect choose(choices_of([]), 60, 5, no_margin) == []
+expect choose(choices_of([]), 60, 5, close: 0) == []

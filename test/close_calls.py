@@ -29,22 +29,18 @@ def read_menu(printed, trip, depart, deadline, max_rides):
     return heading, listed, parts[len(journeys):]
 
 
-def close_calls(in_time, close, old_fastest):
-    """Returns the journeys that the ticket leaves out, but for one that rule 1 in NOTES.md needs."""
-    left_out = [
+def close_calls(rivals, close):
+    """Returns the journeys that --close leaves out. The first of the rivals always stays."""
+    return [
         one
-        for one in in_time
+        for one in rivals[1:]
         if any(
             other.fare < one.fare
             and other.changes <= one.changes
             and other.minutes <= one.minutes + close
-            for other in in_time
+            for other in rivals
         )
     ]
-    fastest = [one for one in in_time if one.minutes == old_fastest]
-    if fastest and all(one in left_out for one in fastest):
-        left_out.remove(min(fastest))
-    return left_out
 
 
 def advice(more, is_thinned, usual_advice):
@@ -77,7 +73,7 @@ def check_plan(trip, depart, deadline, options, close):
     ]
     old_fastest = timetable.fastest_from(trip[0], limits["rides"])[trip[1]]
     in_time = [one for one in unbeaten if one.minutes <= unbeaten[0].minutes + limits["spare"]]
-    left_out = close_calls(in_time, close, old_fastest)
+    left_out = close_calls(in_time, close)
     ranks = menus.merits([one for one in in_time if one not in left_out], limits["spare"])
     assert heading == usual_heading, runs
     assert listed == sorted(set(listed)) and all(one in ranks for one in listed), runs
@@ -90,8 +86,8 @@ def check_plan(trip, depart, deadline, options, close):
         expected.append(f"Raise --walk to {gain}.")
     assert lines == expected, runs
 
-    if limits["show"] >= 2:
-        assert min(one.fare for one in listed) == min(one.fare for one in usual), runs
+    assert listed[0] == usual[0], runs
+    assert min(one.fare for one in listed) == min(one.fare for one in usual), runs
     return bool(left_out)
 
 

@@ -80,36 +80,26 @@ proof fn close_calls_are_real(
   found: [Choice],
   listed: [Choice],
   options: Options,
-  margin: Margin,
 ) {
   spec rivals = found.filter(one => menu.is_in_time(one, found, options.spare))
 
-  require travel.has_every_bargain(city, trip, max_walking, found), margin.minutes == options.close
-  require every one in found {
-    (any kept in listed { kept.time <= one.time }) or menu.may_go(one, rivals, margin)
-  }
-
+  require travel.has_every_bargain(city, trip, max_walking, found)
   require listed.size == options.show
-    or every one in rivals { listed.has(one) or menu.may_go(one, rivals, margin) }
+    or every one in rivals { listed.has(one) or menu.may_go(one, rivals, options.close) }
 
-  require every one in listed {
-    not menu.may_go(one, rivals, margin) or close_calls.is_only_fastest(one, listed, margin)
-  }
-
-  claim is_as_fast_as_asked(city, trip, max_walking, listed, options)
   claim listed.size == options.show
     or lacks_only_close_calls(city, trip, max_walking, listed, options)
 
   claim every one in listed {
     if is_close_call(city, trip, max_walking, travel.cost_of(one), options) {
-      close_calls.is_only_fastest(one, listed, margin)
+      menu.may_go(one, rivals, options.close)
     }
   }
 
   ways_have_rivals(city, trip, max_walking, found, options.spare)
   prove every one in found {
     every way: Way {
-      if menu.may_go(one, rivals, margin)
+      if menu.may_go(one, rivals, options.close)
           and travel.is_no_worse(travel.cost_of(one), travel.cost_of_way(trip, way)) {
         is_close_call(city, trip, max_walking, travel.cost_of_way(trip, way), options)
       }
@@ -328,24 +318,4 @@ proof fn default_costs_no_time(
   }
 
   choices_are_as_fast(city, trip, max_walking, found, choices)
-}
-
-// If a way that suits is as fast as the old planner's, so is a choice, and the menu keeps one.
-proof fn only_walking_costs_time(
-  city: Network,
-  trip: Trip,
-  max_walking: Int,
-  choices: [Choice],
-  listed: [Choice],
-  fastest: Int,
-) {
-  require travel.has_every_bargain(city, trip, max_walking, choices)
-  require every one in listed { fastest <= listed[0].time <= one.time }
-  require every kept in choices {
-    fastest < kept.time or any one in listed { one.time <= fastest }
-  }
-
-  claim listed.is_empty() or listed[0].time == fastest or every way: Way {
-    if travel.suits(city, trip, max_walking, way) { fastest < way.time }
-  }
 }

@@ -1,0 +1,40 @@
+part of menu
+
+// The first of those that remain is the first of all, so no other was spared for coming first.
+proof fn first_remains(
+  found: [Choice],
+  spare: Minutes,
+  close: Minutes,
+  remaining: [Choice],
+  first: Choice,
+) {
+  spec rivals = found.filter(one => is_in_time(one, found, spare))
+
+  require none_is_beaten(rivals), remaining.has(first), comes_first(first, remaining)
+  require every one in remaining { rivals.has(one) }
+  require every one in rivals {
+    remaining.has(one)
+      == (comes_first(one, rivals) or not close_calls.has_close_rival(one, rivals, close))
+  }
+
+  claim comes_first(first, found)
+  claim every one in remaining { one == first or not may_go(one, rivals, close) }
+
+  if rivals.min_by(one => (one.time, one.journey.fare)) is some(best) {
+    prove comes_first(best, rivals)
+    prove comes_first(first, rivals)
+  }
+}
+
+// Two menus have the same cheapest fare if each can match every fare on the other.
+proof fn lowest_fares_match(ours: [Choice], theirs: [Choice]) {
+  require every one in ours {
+    any other in theirs { other.journey.fare <= one.journey.fare }
+  }
+
+  require every other in theirs {
+    any one in ours { one.journey.fare <= other.journey.fare }
+  }
+
+  claim ours.map(one => one.journey.fare).min() == theirs.map(one => one.journey.fare).min()
+}
