@@ -710,7 +710,7 @@ const short_spare_menu = """
      08:04  Ride route 58 to Gikomba                9 min  KSh 40
      08:13  Walk to City Stadium                   15 min
 
-  Raise --spare to see 2 more journeys.
+  Drop --close and raise --spare to see 2 more journeys.
 
   """
 
@@ -930,6 +930,53 @@ test "--close keeps the cheaper of two journeys that leave latest" with scenario
     trip = "plan umoja parklands --by 09:39 --walk 15 --close 8"
     expect run_command("{trip} --show 1").stdout.contains("\n1. KSh 130, 81 min")
     expect run_command(trip) == CommandResult { stdout: parklands_menu }
+  })
+}
+
+const yaya_menu = """
+  Kangemi to Yaya, leaving at 07:44, walking at most 30 min
+
+  1. KSh 80, 51 min, 1 change, no walking, arriving at 08:35 (fastest)
+     07:44  Wait for route 102                     11 min
+     07:55  Ride route 102 to Kawangware           14 min  KSh 20
+     08:09  Wait for route 46                       5 min
+     08:14  Ride route 46 to Yaya                  21 min  KSh 60
+
+  2. KSh 70, 96 min, 1 change, 10 min on foot, arriving at 09:20 (cheapest)
+     07:44  Wait for route 102                     11 min
+     07:55  Ride route 102 to Dagoretti Corner     25 min  KSh 30
+     08:20  Wait for the fare to drop              40 min
+     09:00  Ride route 111 to Prestige             10 min  KSh 40
+     09:10  Walk to Yaya                           10 min
+
+  Drop --close and raise --spare to see 1 more journey.
+
+  """
+
+test "the advice names --close if raising --spare would bring a close call" with scenarios {
+  with_tool(() => {
+    trip = "plan kangemi yaya --at 07:44"
+    expect run_command("{trip} --close 5") == CommandResult { stdout: yaya_menu }
+    expect not run_command("{trip} --close 5 --spare 999").stdout.contains("\n3. ")
+    expect run_command("{trip} --spare 999").stdout.contains("\n3. ")
+  })
+}
+
+const lavington_journey = """
+  Railways to Lavington, arriving by 08:30, walking at most 30 min
+
+  1. KSh 80, 42 min, no changes, 9 min on foot, leaving at 07:48, arriving at 08:30
+     07:48  Walk to Kencom                          9 min
+     07:57  Wait for route 46                       5 min
+     08:02  Ride route 46 to Lavington             28 min  KSh 80
+  """
+
+test "the advice only names --close if it's enough to leave a journey out" with scenarios {
+  with_tool(() => {
+    for (close, advice) in [(3, "Raise --spare"), (4, "Drop --close and raise --spare")] {
+      expect run_command("plan railways lavington --by 08:30 --close {close}")
+        == CommandResult { stdout: "{lavington_journey}\n\n{advice} to see 2 more journeys.\n" }
+    }
   })
 }
 
