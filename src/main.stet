@@ -82,12 +82,13 @@ claim before report.menu_text(city, trip, max_walking, listed, _, _) {
 // The menu is for the trip that was asked for.
 claim before report.menu_text(city, trip, _, _, _, _) { was_requested(city, trip) }
 
-// It's the one that was chosen from that trip's search, and says how many it leaves out.
+// It's the one that was chosen from that trip's search, and its advice is for those same limits.
 claim before report.menu_text(city, trip, max_walking, listed, left_out, _) {
   any cli.read<Command> returned :plan(_, _, options) {
     any menu.choose(unbeaten, spare, show, close) returned chosen {
       (chosen, spare, show, close) == (listed, options.spare, options.show, options.close)
         and were_searched_for(city, trip, max_walking, unbeaten)
+        and menu.left_out(unbeaten, listed, spare, show, close) returned left_out
         and listed.size + left_out.count == unbeaten.all.size
     }
   }

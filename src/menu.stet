@@ -133,6 +133,33 @@ pub fn left_out(
   }
 }
 
+// **Doing all that the advice says gives exactly that many more journeys, and skipping any part of
+// it gives fewer.** The new limits are those of the traveler's next run.
+pub proof fn advice_keeps_its_word(
+  unbeaten: Choices,
+  spare: Minutes,
+  size: MenuSize,
+  close: Minutes,
+  new_spare: Minutes,
+  new_size: MenuSize,
+  new_close: Minutes,
+) {
+  spec listed = choose(unbeaten, spare, size, close)
+  spec advice = left_out(unbeaten, listed, spare, size, close)
+  spec gained = choose(unbeaten, new_spare, new_size, new_close).size - listed.size
+
+  spec has_time = every one in unbeaten.all { is_in_time(one, unbeaten.all, new_spare) }
+  spec does_all = (if advice.has_close_calls { new_close == 0 } else { new_close == close })
+    and (if advice.needs_spare { has_time } else { new_spare == spare })
+    and (if advice.needs_places { new_size >= unbeaten.all.size } else { new_size == size })
+  spec skips_a_part = (advice.has_close_calls and new_close == close)
+    or (advice.needs_spare and new_spare == spare)
+    or (advice.needs_places and new_size == size)
+
+  claim if does_all { gained == advice.count }
+  claim if skips_a_part { gained < advice.count }
+}
+
 fn within_spare(unbeaten: Choices, spare: Minutes) -> List<Choice> {
   claim result == unbeaten.all.filter(one => is_in_time(one, unbeaten.all, spare))
   claim none_is_beaten(result)

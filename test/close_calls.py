@@ -2,6 +2,7 @@
 """Runs the built program with --close, and works out each menu again from the whole one, which has
 no --close and no limit on spare time or on its length."""
 import random
+import re
 from concurrent.futures import ThreadPoolExecutor
 
 import deadlines
@@ -11,6 +12,8 @@ import timetable
 TRIPS = 800
 MARGINS = [1, 2, 3, 5, 5, 10, 20, 2**63 - 1]
 OPTIONS = [{}, {}, {}, menus.NO_LIMITS, *menus.TIGHT_LIMITS, *menus.WALK_LIMITS]
+MORE = re.compile(r"^(?:Drop|Raise) (.+) to see (\d+) more journeys?\.$", re.MULTILINE)
+REMEDIES = {"close": 0, **menus.WHOLE_MENU}
 
 
 def read_menu(printed, trip, depart, deadline, max_rides):
@@ -52,6 +55,24 @@ def advice(more, is_thinned, usual_advice):
     return [line.capitalize()] if more else []
 
 
+def follow_advice(trip, options, printed):
+    """Doing it all gives just that many more journeys, and skipping any one part gives fewer."""
+    line = MORE.search(printed)
+    if not line:
+        return
+
+    named = re.findall(r"--(\w+)", line[1])
+    promised = count_journeys(printed) + int(line[2])
+    for skipped in [None, *named]:
+        steps = {name: REMEDIES[name] for name in named if name != skipped}
+        got = count_journeys(deadlines.run(trip, options | steps).stdout)
+        assert got < promised if skipped else got == promised, (trip, options, steps, got, promised)
+
+
+def count_journeys(printed):
+    return sum(part[0].isdigit() for part in printed.split("\n\n"))
+
+
 def check_plan(trip, depart, deadline, options, close):
     """Either `depart` or `deadline` may be None. Returns whether --close left anything out."""
     limits = menus.DEFAULTS | options
@@ -85,6 +106,7 @@ def check_plan(trip, depart, deadline, options, close):
         gain = f"arrive {delay} min sooner" if deadline is None else f"leave {delay} min later"
         expected.append(f"Raise --walk to {gain}.")
     assert lines == expected, runs
+    follow_advice(trip, times | options | {"close": close}, runs[0].stdout)
 
     assert listed[0] == usual[0], runs
     assert min(one.fare for one in listed) == min(one.fare for one in usual), runs
