@@ -17,6 +17,7 @@ A journey's time is its minutes. With `--by`, it runs from leaving until the dea
 9. `--close` never costs me money: whatever `--show` is, my menu's cheapest fare is the same as without it.
 10. Without `--close`, or with `--close 0`, no journey is left out for being close to another.
 11. My first journey is the same with `--close` as without it, and so is what the menu says I'd gain by walking more.
+12. If I do all that the line about more journeys says, raising each option far enough, I get exactly that many more journeys. If I skip any part of it, I get fewer.
 
 ## Other rules
 - Routes run all day in both directions, with the same waits and ride times, and every day has the same rush hours.
@@ -33,7 +34,7 @@ A journey's time is its minutes. With `--by`, it runs from leaving until the dea
 - The journey that comes first always stays, and doesn't count as left out by `--close`. It's the fastest within my limits, or the cheapest of several that are as fast. Any other that's just as fast gets no such favor.
 - Among the journeys within `--spare` that `--close` leaves, places on the menu go to the fastest, the cheapest, the one with fewest changes, and then the best value, counting a minute as 2 shillings. Of those with fewest changes, the faster gets that place. Of two that are equal value, either may get the last.
 - The menu is printed fastest first. Its labels, such as "cheapest", compare only the listed journeys, and one that would fit them all is left off.
-- If unbeaten journeys are left out, a line below the journeys counts them, and names just what has to change to list them all. It begins with "Drop --close" if `--close` left any out, even one that wouldn't have had a place. It says to raise `--spare`, `--show` or both just when it would without `--close`.
+- If unbeaten journeys are left out, a line below the journeys counts them, and names just what has to change to list them all. It begins with "Drop --close" just when `--close` would leave one out if there were no limit on `--spare`, even one that wouldn't have had a place. It says to raise `--spare`, `--show` or both just when it would without `--close`.
 - If the limit on walking rules out every fastest journey, the menu's last line says how much sooner the old planner's fastest arrives than the first that's listed, or with `--by`, how much later it leaves.
 - If there's no journey, the message names `--walk` only if more walking would give one. It blames the deadline only if there's a journey within `--rides` and the limit on walking, and then gives the earliest arrival within both, leaving at `--at`.
 - A stop's name is matched whole, in any case. A trip from a stop to itself is one free journey with no legs, which leaves at the deadline if there is one.

@@ -88,6 +88,7 @@ Below, a *way* is any way to make the trip within `--rides` and the limit on wal
 - At 0, it leaves out nothing.
 
 **Proved about the advice, and about having no journey:**
+- If you do all that the line about more journeys says, raising each option far enough, you get exactly that many more. If you skip any part of it, you get fewer.
 - A menu only advises more walking if no way is as fast as the old planner's fastest.
 - "No journey within `--rides`" means that there's none at any hour. The message names `--walk` too just when more walking would give one.
 - "No journey by" the deadline means that there's a journey within both limits, but none in time. The arrival that it gives is the earliest within them, leaving at `--at`. It advises more walking just when that would meet the deadline.
@@ -106,5 +107,5 @@ It's proved that no menu, and no such message, is printed unless the old module 
 - That the check against the old module lets a right menu through, and that a run ends without a panic.
 - The menu's text. For every pair of Nairobi's stops, at one of nine times of day and with a few choices of options, test/menus.py follows each printed line across the network, and works out its time and fare again. It also checks the totals, the minutes on foot, the heading's limit, the labels, the fastest time, which journeys got a place, the advice at the end, and that the menu keeps to `--rides`, `--walk`, `--spare` and `--show`.
 - The text with `--by`. For every pair of stops, at one of seven deadlines, with and without `--at`, test/deadlines.py follows the printed lines in the same way, and sees that the only extra wait is for a fare to drop. It compares the menu, its advice and the messages for no journey with a search that works back from the deadline.
-- The text with `--close`, including which options its advice names. For 800 random trips, with `--at`, `--by` or both, test/close_calls.py follows the printed lines, and works out the menu and its advice again from the whole menu without `--close`.
+- The text with `--close`, including which options its advice names. For 800 random trips, with `--at`, `--by` or both, test/close_calls.py follows the printed lines, and works out the menu and its advice again from the whole menu without `--close`. It then follows that advice, in full and with each part skipped, and counts the journeys.
 - That a menu with `--by` comes within a second. The slowest that was measured took 0.13 s, with every option at its largest.

@@ -50,7 +50,7 @@ pub fn choose(unbeaten: Choices, spare: Minutes, size: MenuSize, close: Minutes)
   spec rivals = unbeaten.all.filter(one => is_in_time(one, unbeaten.all, spare))
   spec contenders = close_calls.thin_out(within_spare(unbeaten, spare), close)
 
-  claim result.size <= size, none_is_beaten(result)
+  claim result.size == min(size, contenders.size), none_is_beaten(result)
   claim every one in result { unbeaten.all.has(one) }
 
   // Shortening the menu never loses the journey that comes first.
@@ -124,29 +124,31 @@ pub fn left_out(
 ) -> LeftOut {
   claim listed.size + result.count == unbeaten.all.size
 
-  in_time = within_spare(unbeaten, spare)
+  // Each limit is judged with the others lifted, since raising --spare can bring new close calls.
   LeftOut {
     count: unbeaten.all.size - listed.size,
-    has_close_calls: close_calls.thin_out(in_time, close).size < in_time.size,
-    needs_spare: in_time.size < unbeaten.all.size,
+    has_close_calls: close_calls.thin_out(unbeaten.all, close).size < unbeaten.all.size,
+    needs_spare: within_spare(unbeaten, spare).size < unbeaten.all.size,
     needs_places: unbeaten.all.size > size,
   }
 }
 
 // **Doing all that the advice says gives exactly that many more journeys, and skipping any part of
-// it gives fewer.** The new limits are those of the traveler's next run.
+// it gives fewer.** `listed` is the menu that has the advice, and `next` is the one with new
+// limits.
 pub proof fn advice_keeps_its_word(
   unbeaten: Choices,
   spare: Minutes,
   size: MenuSize,
   close: Minutes,
+  listed: [Choice],
   new_spare: Minutes,
   new_size: MenuSize,
   new_close: Minutes,
+  next: [Choice],
 ) {
-  spec listed = choose(unbeaten, spare, size, close)
   spec advice = left_out(unbeaten, listed, spare, size, close)
-  spec gained = choose(unbeaten, new_spare, new_size, new_close).size - listed.size
+  spec gained = next.size - listed.size
 
   spec has_time = every one in unbeaten.all { is_in_time(one, unbeaten.all, new_spare) }
   spec does_all = (if advice.has_close_calls { new_close == 0 } else { new_close == close })
@@ -156,8 +158,17 @@ pub proof fn advice_keeps_its_word(
     or (advice.needs_spare and new_spare == spare)
     or (advice.needs_places and new_size == size)
 
+  require listed == choose(unbeaten, spare, size, close)
+  require next == choose(unbeaten, new_spare, new_size, new_close)
+
   claim if does_all { gained == advice.count }
   claim if skips_a_part { gained < advice.count }
+
+  when_all_remain(unbeaten, new_spare, new_close)
+  prove close_calls.thin_out(unbeaten.all, 0) == unbeaten.all
+  prove if has_time { within_spare(unbeaten, new_spare) == unbeaten.all }
+  prove within_spare(unbeaten, spare).size <= unbeaten.all.size
+  prove close_calls.thin_out(unbeaten.all, close).size <= unbeaten.all.size
 }
 
 fn within_spare(unbeaten: Choices, spare: Minutes) -> List<Choice> {

@@ -65,4 +65,12 @@ test "the fastest stays, and the spare time counts from it" {
     == LeftOut { count: 1, has_close_calls: false, needs_spare: true, needs_places: false }
 }
 
+test "the advice names --close for a close rival beyond the spare time" {
+  unbeaten = choices_of([(30, 200, 1), (40, 125, 1), (45, 100, 1)])
+  listed = choose(unbeaten, 10, 3, close: 5)
+  expect listed.size == 2 and not left_out(unbeaten, listed, 10, 3, close: 4).has_close_calls
+  expect left_out(unbeaten, listed, 10, 3, close: 5)
+    == LeftOut { count: 1, has_close_calls: true, needs_spare: true, needs_places: false }
+}
+
 expect choose(choices_of([]), 60, 5, close: 0) == []

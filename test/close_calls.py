@@ -46,9 +46,9 @@ def close_calls(rivals, close):
     ]
 
 
-def advice(more, is_thinned, usual_advice):
+def advice(more, has_close_calls, usual_advice):
     """The options to raise are those that the menu without --close names."""
-    steps = ["drop --close"] if is_thinned else []
+    steps = ["drop --close"] if has_close_calls else []
     if footer := menus.FOOTER.fullmatch(usual_advice[0] if usual_advice else ""):
         steps.append(f"raise {footer[1]}")
     line = f"{' and '.join(steps)} to see {more} more journey{'s' if more > 1 else ''}."
@@ -100,7 +100,7 @@ def check_plan(trip, depart, deadline, options, close):
     assert listed == sorted(set(listed)) and all(one in ranks for one in listed), runs
     assert sorted(ranks[one] for one in listed) == sorted(ranks.values())[:limits["show"]], runs
 
-    expected = advice(len(unbeaten) - len(listed), bool(left_out), usual_lines)
+    expected = advice(len(unbeaten) - len(listed), bool(close_calls(unbeaten, close)), usual_lines)
     if delay := listed[0].minutes - old_fastest:
         assert unbeaten[0].minutes > old_fastest and "walk" in options, runs
         gain = f"arrive {delay} min sooner" if deadline is None else f"leave {delay} min later"

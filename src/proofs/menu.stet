@@ -38,3 +38,18 @@ proof fn lowest_fares_match(ours: [Choice], theirs: [Choice]) {
 
   claim ours.map(one => one.journey.fare).min() == theirs.map(one => one.journey.fare).min()
 }
+
+// Every journey remains just when neither --spare nor --close, on its own, leaves one out.
+proof fn when_all_remain(unbeaten: Choices, spare: Minutes, close: Minutes) {
+  spec total = unbeaten.all.size
+  spec in_time = within_spare(unbeaten, spare)
+  spec remaining = close_calls.thin_out(in_time, close)
+
+  claim remaining.size <= total
+  claim (remaining.size == total)
+    == (in_time.size == total and close_calls.thin_out(unbeaten.all, close).size == total)
+
+  prove in_time.size <= total
+  prove in_time.size < total or in_time == unbeaten.all
+  prove remaining.size <= in_time.size
+}
