@@ -40,7 +40,11 @@ To be there by a given time, give `--by`. Each journey then has its own leaving 
 
 With `--by`, a journey's time runs from leaving until the deadline, however early it arrives. So on this page, "faster" then means leaving later. A journey may leave the day before, unless `--at` rules that out.
 
-To drop journeys that charge more to save only a few minutes, give `--close`. With `tmp/main plan bomas kencom --at 08:30 --close 3`, KSh 100 with a change is left out, since KSh 70 with none arrives just 3 minutes later. The place that it frees goes to the next in line, and a line below the journeys says to drop `--close` to see them all.
+`--by` alone ignores the present time, so it can offer a journey that has already left today. If you're leaving now, give `--at` too, with the present time.
+
+If `--by` is earlier on the clock than `--at`, even by a minute, the deadline is on the next day. So `--at 08:31 --by 08:30` plans for tomorrow morning, and the heading says "the next day".
+
+To drop journeys that charge more to save only a few minutes, give `--close`. With `tmp/main plan bomas kencom --at 08:30 --close 3`, KSh 100 with a change is left out, since KSh 70 with none arrives just 3 minutes later. The place that it frees goes to the next in line, and a line below the journeys says to drop `--close` to see them all. It also says so if `--close` would only leave one out once `--spare` is raised.
 
 `--close` never leaves out the journey that comes first without it: the fastest within your limits, or the cheapest of several that are as fast. Nor does it raise the menu's cheapest fare.
 
@@ -56,7 +60,7 @@ To drop journeys that charge more to save only a few minutes, give `--close`. Wi
 
 The menu is chosen as if journeys that walk more than the limit didn't exist. If that rules out every fastest journey, its last line says how much sooner you could arrive, or how much later you could leave, by raising `--walk`.
 
-Labels such as "cheapest" compare only the listed journeys, so there may be a cheaper one beyond `--walk`, `--spare` or `--show`.
+Labels such as "cheapest" compare only the listed journeys, so there may be a cheaper one beyond `--walk`, `--spare` or `--show`. A cheaper journey beyond the limit on walking goes unmentioned.
 
 It exits with 1 if there's no journey within `--rides` and `--walk`, or if `--at` is too late for `--by`, 2 for an unknown stop or a wrong option, and 3 if the old module disagrees with the menu.
 
@@ -90,7 +94,7 @@ Below, a *way* is any way to make the trip within `--rides` and the limit on wal
 **Proved about the advice, and about having no journey:**
 - If you do all that the line about more journeys says, raising each option far enough, you get exactly that many more. If you skip any part of it, you get fewer.
 - A menu only advises more walking if no way is as fast as the old planner's fastest.
-- "No journey within `--rides`" means that there's none at any hour. The message names `--walk` too just when more walking would give one.
+- "No journey within `--rides`" means that there's none at any hour. The message names `--walk` too just when more walking would give one at some hour, whether or not it would meet the deadline.
 - "No journey by" the deadline means that there's a journey within both limits, but none in time. The arrival that it gives is the earliest within them, leaving at `--at`. It advises more walking just when that would meet the deadline.
 
 **Checked on every run,** since nothing can be proved about Go code:

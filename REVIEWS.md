@@ -11,6 +11,8 @@
 - Running through a link, without main.foreign, with an empty environment, with a full output, and 60 times at once.
 
 ### For the owner to decide
+**Since decided:** cases 1 to 5 were settled by new rules for `--close`, which are in NOTES.md. The owner keeps the answers in 6 and 7.
+
 The first three would go away if `--close` always kept the fastest journey within `--walk`, which is the second open question in NOTES.md. They only arise where `--walk` has ruled out the old planner's fastest.
 
 1. **`--close` can make the first journey both dearer and slower.** `plan 'nyayo stadium' kangemi --at 18:50 --walk 5 --show 1` gives KSh 170, 71 min, 3 changes. With `--close 15` it gives KSh 220, 84 min, 2 changes, as the cheaper journeys that put the first one out aren't listed. The ticket only promises the cheapest fare with `--show` of 2 or more.
@@ -34,6 +36,8 @@ The first three would go away if `--close` always kept the fastest journey withi
 - main.foreign cut short, closed input and outputs, few file descriptors, a small stack, a deleted working folder, and names with control characters or broken UTF-8. Each gave the menu or an error.
 
 ### For the owner to decide
+**Since decided:** case 8 was settled by those new rules too. The owner keeps the answers in 9 and 10.
+
 These also follow the tickets, and are numbered on from the list above.
 
 8. **With `--close`, following the advice can leave the menu no longer.** This is case 5 at its worst. `plan kangemi yaya --at 07:44 --close 5` lists 2, and says "Raise --spare to see 1 more journey". With `--spare 999` it still lists 2, as KSh 60 puts out KSh 70, and it now says to drop `--close`. Where `--close` was given and the advice didn't name it, following that advice fell short in 215 of 932 random menus. The ticket's rule for when to name `--close` is what allows this.

@@ -246,6 +246,14 @@ test "the advice only counts journeys within the limit on walking" with scenario
   })
 }
 
+test "a cheaper journey beyond the limit on walking goes unmentioned" with scenarios {
+  with_tool(() => {
+    printed = run_command("plan kibera westlands --at 12:00").stdout
+    expect printed.contains("\n1. KSh 70, 58 min")
+    expect not printed.contains("\n2. ") and not printed.contains("--walk")
+  })
+}
+
 const stadium_menu = """
   Bus Station to City Stadium, leaving at 12:00, walking at most 30 min
 
@@ -565,6 +573,34 @@ test "if there's no journey at any hour, the deadline isn't blamed" with scenari
       expect run_command("plan {trip} --by 10:00") == refused
       expect run_command("plan {trip} --by 10:00 --at 09:59") == refused
     }
+  })
+}
+
+test "--walk is named for no journey even if no walking would meet the deadline" with scenarios {
+  with_tool(() => {
+    for (walk, rest) in [
+      (6, "within --rides 2 and --walk 6"),
+      (9999, "by 19:07: the earliest arrives at 19:51"),
+    ] {
+      expect run_command("plan ruaka buruburu --at 18:14 --by 19:07 --rides 2 --walk {walk}")
+        == CommandResult { exit_code: 1, stderr: "cheaper-ways: there's no journey {rest}\n" }
+    }
+  })
+}
+
+test "--by alone can offer a journey that has already left" with scenarios {
+  with_tool(() => {
+    trip = "plan kawangware kencom --by 12:20"  // A test starts at 12:00 in Nairobi.
+    expect run_command(trip).stdout.contains("leaving at 11:36, arriving at 12:20")
+    expect run_command("{trip} --at 12:00").exit_code == 1
+  })
+}
+
+test "a deadline that's a minute before --at is on the next day" with scenarios {
+  with_tool(() => {
+    printed = run_command("plan kawangware kencom --at 08:31 --by 08:30").stdout
+    expect printed.contains("arriving by 08:30 the next day")
+      and printed.contains("leaving at 07:46, arriving at 08:30")
   })
 }
 
