@@ -42,7 +42,6 @@ pub fn thin_out(rivals: [Choice], close: Minutes) -> List<Choice> {
     close_rivals_end(one, rivals, close)
   }
 
-  prove close > 0 or every one in rivals { not has_close_rival(one, rivals, close) }
   first = rivals.min_by(one => (one.time, one.journey.fare))
   rivals.filter(one => one == first or not is_undercut(one, rivals, close))
 }

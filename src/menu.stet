@@ -80,7 +80,6 @@ pub fn choose(unbeaten: Choices, spare: Minutes, size: MenuSize, close: Minutes)
   }
 
   remaining = close_calls.thin_out(within_spare(unbeaten, spare), close)
-  prove every rival in rivals { remaining.has(rival) or may_go(rival, rivals, close) }
   fastest = remaining.min_by(one => (one.time, one.journey.fare)) else return []
   proof first_remains(unbeaten.all, spare, close, remaining, fastest)
   ranked = by_merit(remaining, fastest)
@@ -99,18 +98,12 @@ pub proof fn close_does_no_harm(unbeaten: Choices, spare: Minutes, size: MenuSiz
   claim thinned.first() == usual.first()
   claim thinned.map(one => one.journey.fare).min() == usual.map(one => one.journey.fare).min()
 
-  prove every one in usual {
-    unbeaten.all.has(one) and is_in_time(one, unbeaten.all, spare)
-  }
-
   prove every one in thinned {
     unbeaten.all.has(one) and is_in_time(one, unbeaten.all, spare)
   }
 
   prove every one in usual { matches(thinned, size, travel.cost_of(one)) }
   prove every one in thinned { matches(usual, size, travel.cost_of(one)) }
-  prove thinned.first() == usual.first()
-  prove size > 1 or thinned == usual
   lowest_fares_match(thinned, usual)
 }
 

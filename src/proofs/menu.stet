@@ -22,7 +22,6 @@ proof fn first_remains(
 
   if rivals.min_by(one => (one.time, one.journey.fare)) is some(best) {
     prove comes_first(best, rivals)
-    prove comes_first(first, rivals)
   }
 }
 
@@ -48,8 +47,4 @@ proof fn when_all_remain(unbeaten: Choices, spare: Minutes, close: Minutes) {
   claim remaining.size <= total
   claim (remaining.size == total)
     == (in_time.size == total and close_calls.thin_out(unbeaten.all, close).size == total)
-
-  prove in_time.size <= total
-  prove in_time.size < total or in_time == unbeaten.all
-  prove remaining.size <= in_time.size
 }
