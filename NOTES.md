@@ -36,6 +36,6 @@ A journey's time is its minutes. With `--by`, it runs from leaving until the dea
 - The menu is printed fastest first. Its labels, such as "cheapest", compare only the listed journeys, and one that would fit them all is left off.
 - If unbeaten journeys are left out, a line below the journeys counts them, and names just what has to change to list them all. It begins with "Drop --close" just when `--close` would leave one out if there were no limit on `--spare`, even one that wouldn't have had a place. It says to raise `--spare`, `--show` or both just when it would without `--close`.
 - If the limit on walking rules out every fastest journey, the menu's last line says how much sooner the old planner's fastest arrives than the first that's listed, or with `--by`, how much later it leaves.
-- If there's no journey, "no journey within" names `--walk` just when more walking would give one at some hour, whether or not it would meet the deadline. A message blames the deadline only if there's a journey within `--rides` and the limit on walking, and then gives the earliest arrival within both, leaving at `--at`.
+- "No journey within" names `--walk` just when more walking would give one at some hour, whether or not it would meet the deadline. A message blames the deadline only if there's a journey within `--rides` and the limit on walking, and then gives the earliest arrival within both, leaving at `--at`.
 - A stop's name is matched whole, in any case. A trip from a stop to itself is one free journey with no legs, which leaves at the deadline if there is one.
 - Seconds in `--at` and `--by` are ignored, even in telling which is earlier. A time on another day is shown without a day, except for the heading's deadline.
