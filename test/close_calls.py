@@ -2,34 +2,17 @@
 """Runs the built program with --close, and works out each menu again from the whole one, which has
 no --close and no limit on spare time or on its length."""
 import random
-import re
 from concurrent.futures import ThreadPoolExecutor
 
-import deadlines
-import menus
 import timetable
+from checks import check_places, checked_costs
+from program import Query, read_menu, run
+from samples import DEADLINES, NO_LIMITS, TIGHT_LIMITS, TIMES, WALK_LIMITS, WHOLE_MENU
 
 TRIPS = 800
 MARGINS = [1, 2, 3, 5, 5, 10, 20, 2**63 - 1]
-OPTIONS = [{}, {}, {}, menus.NO_LIMITS, *menus.TIGHT_LIMITS, *menus.WALK_LIMITS]
-MORE = re.compile(r"^(?:Drop|Raise) (.+) to see (\d+) more journeys?\.$", re.MULTILINE)
-REMEDIES = {"close": 0, **menus.WHOLE_MENU}
-
-
-def read_menu(printed, trip, depart, deadline, max_rides):
-    """Checks each journey's lines and labels, and returns the heading, the totals and the advice."""
-    heading, *parts = printed.removesuffix("\n").split("\n\n")
-    journeys = [part for part in parts if part[0].isdigit()]
-    if deadline is None:
-        for journey in journeys:
-            menus.check_legs(journey, trip)
-        listed = [menus.checked_totals(one, depart, max_rides) for one in journeys]
-    else:
-        listed = [deadlines.checked_totals(one, trip, deadline, max_rides) for one in journeys]
-        journeys = [deadlines.as_without_deadline(one) for one in journeys]
-
-    menus.check_labels(journeys, listed)
-    return heading, listed, parts[len(journeys):]
+OPTIONS = [{}, {}, {}, NO_LIMITS, *TIGHT_LIMITS, *WALK_LIMITS]
+REMEDIES = {"close": 0, **WHOLE_MENU}
 
 
 def close_calls(rivals, close):
@@ -40,73 +23,58 @@ def close_calls(rivals, close):
         if any(
             other.fare < one.fare
             and other.changes <= one.changes
-            and other.minutes <= one.minutes + close
+            and other.time <= one.time + close
             for other in rivals
         )
     ]
 
 
-def advice(more, has_close_calls, usual_advice):
+def advice(query, unbeaten, listed, to_raise):
     """The options to raise are those that the menu without --close names."""
-    steps = ["drop --close"] if has_close_calls else []
-    if footer := menus.FOOTER.fullmatch(usual_advice[0] if usual_advice else ""):
-        steps.append(f"raise {footer[1]}")
-    line = f"{' and '.join(steps)} to see {more} more journey{'s' if more > 1 else ''}."
-    return [line.capitalize()] if more else []
+    lines = []
+    if more := len(unbeaten) - len(listed):
+        steps = ["drop --close"] if close_calls(unbeaten, query.options["close"]) else []
+        if to_raise:
+            steps.append("raise " + " and ".join(f"--{name}" for name in to_raise))
+        line = f"{' and '.join(steps)} to see {more} more journey{'s' if more > 1 else ''}."
+        lines.append(line.capitalize())
+
+    fastest = timetable.fastest_from(query.origin, query.limits["rides"])[query.destination]
+    if delay := listed[0].time - fastest:
+        assert unbeaten[0].time > fastest and "walk" in query.options, query
+        gain = f"arrive {delay} min sooner" if query.by is None else f"leave {delay} min later"
+        lines.append(f"Raise --walk to {gain}.")
+    return lines
 
 
-def follow_advice(trip, options, printed):
+def follow_advice(query, menu):
     """Doing it all gives just that many more journeys, and skipping any one part gives fewer."""
-    line = MORE.search(printed)
-    if not line:
-        return
-
-    named = re.findall(r"--(\w+)", line[1])
-    promised = count_journeys(printed) + int(line[2])
-    for skipped in [None, *named]:
-        steps = {name: REMEDIES[name] for name in named if name != skipped}
-        got = count_journeys(deadlines.run(trip, options | steps).stdout)
-        assert got < promised if skipped else got == promised, (trip, options, steps, got, promised)
+    promised = len(menu.journeys) + menu.left_out
+    for skipped in [None, *menu.to_change]:
+        steps = {name: REMEDIES[name] for name in menu.to_change if name != skipped}
+        got = len(read_menu(run(query.with_options(steps).args())).journeys)
+        assert got < promised if skipped else got == promised, (query, steps, got, promised)
 
 
-def count_journeys(printed):
-    return sum(part[0].isdigit() for part in printed.split("\n\n"))
-
-
-def check_plan(trip, depart, deadline, options, close):
-    """Either `depart` or `deadline` may be None. Returns whether --close left anything out."""
-    limits = menus.DEFAULTS | options
-    times = {"at": depart} if depart else {}
-    if deadline is not None:
-        times["by"] = timetable.clock_time(deadline)
-
-    runs = [
-        deadlines.run(trip, times | options | extra)
-        for extra in [{"close": close}, {}, menus.WHOLE_MENU]
-    ]
+def check_plan(usual_query, close):
+    """Adds --close to a query that has none. Returns whether that left anything out."""
+    query = usual_query.with_options({"close": close})
+    runs = [run(one.args()) for one in [query, usual_query, usual_query.with_options(WHOLE_MENU)]]
     assert len({(done.returncode, done.stderr) for done in runs}) == 1, runs
     if runs[0].returncode != 0:
         assert (runs[0].returncode, runs[0].stdout) == (1, ""), runs
         return False
 
-    (heading, listed, lines), (usual_heading, usual, usual_lines), (_, unbeaten, _) = [
-        read_menu(done.stdout, trip, depart, deadline, limits["rides"]) for done in runs
-    ]
-    old_fastest = timetable.fastest_from(trip[0], limits["rides"])[trip[1]]
-    in_time = [one for one in unbeaten if one.minutes <= unbeaten[0].minutes + limits["spare"]]
-    left_out = close_calls(in_time, close)
-    ranks = menus.merits([one for one in in_time if one not in left_out], limits["spare"])
-    assert heading == usual_heading, runs
-    assert listed == sorted(set(listed)) and all(one in ranks for one in listed), runs
-    assert sorted(ranks[one] for one in listed) == sorted(ranks.values())[:limits["show"]], runs
+    menu, usual_menu, whole_menu = map(read_menu, runs)
+    listed, usual, unbeaten = [checked_costs(query, one) for one in [menu, usual_menu, whole_menu]]
+    within_spare = [one for one in unbeaten if one.time <= unbeaten[0].time + query.limits["spare"]]
+    left_out = close_calls(within_spare, close)
+    assert menu.heading == usual_menu.heading, runs
+    check_places(query, listed, [one for one in within_spare if one not in left_out])
 
-    expected = advice(len(unbeaten) - len(listed), bool(close_calls(unbeaten, close)), usual_lines)
-    if delay := listed[0].minutes - old_fastest:
-        assert unbeaten[0].minutes > old_fastest and "walk" in options, runs
-        gain = f"arrive {delay} min sooner" if deadline is None else f"leave {delay} min later"
-        expected.append(f"Raise --walk to {gain}.")
-    assert lines == expected, runs
-    follow_advice(trip, times | options | {"close": close}, runs[0].stdout)
+    assert menu.advice == advice(query, unbeaten, listed, usual_menu.to_change), runs
+    if menu.left_out:
+        follow_advice(query, menu)
 
     assert listed[0] == usual[0], runs
     assert min(one.fare for one in listed) == min(one.fare for one in usual), runs
@@ -115,12 +83,12 @@ def check_plan(trip, depart, deadline, options, close):
 
 def cases(rng):
     for _ in range(TRIPS):
-        trip = tuple(rng.choices(timetable.STOPS, k=2))
-        deadline = rng.choice(deadlines.DEADLINES)
-        earliest = timetable.clock_time(deadline - rng.randrange(200))
-        at_only = (rng.choice(menus.TIMES), None)
-        depart, deadline = rng.choice([at_only, at_only, (None, deadline), (earliest, deadline)])
-        yield trip, depart, deadline, rng.choice(OPTIONS), rng.choice(MARGINS)
+        origin, destination = rng.choices(timetable.STOPS, k=2)
+        deadline = rng.choice(DEADLINES)
+        earliest = (deadline - rng.randrange(200)) % 1440
+        at_only = (rng.choice(TIMES), None)
+        at, by = rng.choice([at_only, at_only, (None, deadline), (earliest, deadline)])
+        yield Query(origin, destination, at, by, rng.choice(OPTIONS)), rng.choice(MARGINS)
 
 
 if __name__ == "__main__":

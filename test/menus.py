@@ -75,6 +75,7 @@ def check_legs(journey, trip):
             assert timetable.WALKS.get((here, stop)) == int(length), journey
         else:
             boards, riding, moving, fare = next(lines)
+            boards = timetable.minute_of_day(boards)
             route, stop = RIDE.fullmatch(riding).groups()
             ride = timetable.RIDES.get((here, stop, route))
             assert ride and int(moving) == ride.minutes, journey

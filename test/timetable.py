@@ -10,7 +10,7 @@ import os
 import subprocess
 from typing import NamedTuple
 
-RUSH_HOURS = [("06:30", "09:00"), ("16:30", "19:30")]
+RUSH_HOURS = [(6 * 60 + 30, 9 * 60), (16 * 60 + 30, 19 * 60 + 30)]
 
 
 class Ride(NamedTuple):
@@ -31,6 +31,15 @@ def clock_time(minutes):
     return f"{minutes % 1440 // 60:02}:{minutes % 60:02}"
 
 
+def minute_of_day(clock):
+    hours, minutes = clock.split(":")
+    return int(hours) * 60 + int(minutes)
+
+
+def minutes_between(start, end):
+    return (end - start) % 1440
+
+
 def read_network():
     env = {**os.environ, "GOCACHE": os.path.abspath("go-cache"), "GOPATH": os.path.abspath("go")}
     folder = os.path.dirname(os.path.abspath(__file__))
@@ -47,8 +56,8 @@ def rides_on(route):
         yield (STOPS[start], STOPS[end], route["Name"]), ride
 
 
-def is_rush(clock):
-    return any(start <= clock < end for start, end in RUSH_HOURS)
+def is_rush(time):
+    return any(start <= time % 1440 < end for start, end in RUSH_HOURS)
 
 
 def walk_on(earliest):
@@ -109,10 +118,10 @@ def steps_back(stop, way, deadline):
     for (start, end, _), ride in RIDES.items():
         if end == stop:
             boards, ridden = way.time + ride.minutes, way._replace(rides=way.rides + 1)
-            if is_rush(clock_time(deadline - boards)):
+            if is_rush(deadline - boards):
                 fare = way.fare + ride.rush_fare
                 yield ridden._replace(time=boards + ride.wait, fare=fare), start
-            while is_rush(clock_time(deadline - boards)):
+            while is_rush(deadline - boards):
                 boards += 1
             yield ridden._replace(time=boards + ride.wait, fare=way.fare + ride.fare), start
 
