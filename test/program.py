@@ -85,6 +85,7 @@ def read_menu(done):
     numbered = itertools.takewhile(lambda part: part[0].isdigit(), parts)
     journeys = [read_journey(part) for part in numbered]
     advice = parts[len(journeys):]
+    assert all(line.startswith(("Drop ", "Raise ")) for line in advice), done
 
     left_out, to_change = 0, []
     if advice and (more := MORE_JOURNEYS.fullmatch(advice[0])):
@@ -93,7 +94,7 @@ def read_menu(done):
 
 
 def read_journey(text):
-    first_line, *lines = text.splitlines()
+    first_line, *lines = text.split("\n")
     summary = SUMMARY.fullmatch(first_line)
     assert summary, text
     return Journey(
