@@ -1,4 +1,5 @@
-part proofs/main
+// The command line and the stages of a plan, followed by what's proved about all that it prints.
+part main_terms, proofs/main
 
 import cli
 import io
@@ -17,308 +18,6 @@ import ./search
 import ./travel { Progress, Way }
 import ./trip { Timing, Trip }
 import ./walk_limit
-
-// On any menu that the program writes, no journey is beaten, and each can really be made from its
-// own leaving time, within the limits on rides and walking and any deadline.
-claim before report.menu_text(city, trip, max_walking, listed, _, _) {
-  choices.none_is_beaten(listed)
-    and every one in listed { travel.is_genuine(city, trip, max_walking, one) }
-}
-
-// **No journey walks more than the limit,** and its minutes on foot are those of its legs.
-claim before report.menu_text(_, trip, max_walking, listed, _, _) {
-  every one in listed {
-    one.journey.walking <= max_walking
-      and one.journey.walking == travel.after_way(trip, travel.way_of(one)).walking
-  }
-}
-
-// That limit is --walk. Without it, it's 30 or the least that a fastest way walks, if that's more.
-claim before report.menu_text(city, trip, max_walking, _, _, _) {
-  is_limit_in_force(city, trip, max_walking)
-}
-
-// **No bargain within the limits is missed** by the journeys that the menu is chosen from.
-claim before report.menu_text(city, trip, max_walking, listed, _, _) {
-  any menu.choose(unbeaten, _, _, _) returned chosen {
-    chosen == listed and travel.has_every_bargain(city, trip, max_walking, unbeaten.all)
-  }
-}
-
-// **The first journey is a fastest way that suits,** and a cheapest of those, whatever --close is.
-claim before report.menu_text(city, trip, max_walking, listed, _, _) {
-  travel.comes_first(city, trip, max_walking, listed[0])
-}
-
-// It only advises more walking if no way that suits is as fast as the old planner's.
-claim before report.menu_text(city, trip, max_walking, listed, _, delay) {
-  delay == 0 or every way: Way {
-    if travel.suits(city, trip, max_walking, way) { listed[0].time - delay < way.time }
-  }
-}
-
-// **--close only leaves out a journey for a cheaper one** that's close behind it. A menu with a
-// place to spare matches every other way that suits and is within --spare.
-claim before report.menu_text(city, trip, max_walking, listed, _, _) {
-  any cli.read<Command> returned :plan(_, _, options) {
-    listed.size == options.show or lacks_only_close_calls(city, trip, max_walking, listed, options)
-  }
-}
-
-// It leaves out all such journeys, but for the one that comes first.
-claim before report.menu_text(city, trip, max_walking, listed, _, _) {
-  any cli.read<Command> returned :plan(_, _, options) {
-    every one in listed {
-      one == listed[0] or not is_close_call(city, trip, max_walking, travel.cost_of(one), options)
-    }
-  }
-}
-
-// No listed journey is beaten by any other way that suits.
-claim before report.menu_text(city, trip, max_walking, listed, _, _) {
-  every one in listed { travel.is_unbeatable(city, trip, max_walking, one) }
-}
-
-// The menu is for the trip that was asked for.
-claim before report.menu_text(city, trip, _, _, _, _) { was_requested(city, trip) }
-
-// It's the one that was chosen from that trip's search, and its advice is for those same limits.
-claim before report.menu_text(city, trip, max_walking, listed, left_out, _) {
-  any cli.read<Command> returned :plan(_, _, options) {
-    any menu.choose(unbeaten, spare, show, close) returned chosen {
-      (chosen, spare, show, close) == (listed, options.spare, options.show, options.close)
-        and were_searched_for(city, trip, max_walking, unbeaten)
-        and menu.left_out(unbeaten, listed, spare, show, close) returned left_out
-        and listed.size + left_out.count == unbeaten.all.size
-    }
-  }
-}
-
-// It keeps to --show and --spare.
-claim before report.menu_text(city, trip, max_walking, listed, _, _) {
-  any cli.read<Command> returned :plan(_, _, options) {
-    listed.size <= options.show and every one in listed {
-      travel.is_in_time(city, trip, max_walking, one.time, options.spare)
-    }
-  }
-}
-
-// It matches the fare and the changes of any way that suits and is within --spare, as far as --show
-// has room. So **--close never costs money.**
-claim before report.menu_text(city, trip, max_walking, listed, _, _) {
-  any cli.read<Command> returned :plan(_, _, options) {
-    matches_every_rival(city, trip, max_walking, listed, options)
-  }
-}
-
-// The old module has confirmed it.
-claim before report.menu_text(_, trip, _, listed, _, _) {
-  audit.confirm(_, trip, listed, _) returned _
-}
-
-// The old module has priced and timed each journey just as it's listed, from its own leaving time.
-claim before report.menu_text(_, trip, _, listed, _, _) {
-  every one in listed {
-    audit.was_priced_alike(travel.setting_out(trip, one.time), one.journey)
-  }
-}
-
-// **The fastest journey takes exactly as long as the old one,** plus the delay that the menu gives.
-// Without --walk there's no delay.
-claim before report.menu_text(_, trip, _, listed, _, delay) {
-  listed.size > 0
-    and (every one in listed { listed[0].time <= one.time })
-    and audit.old_fastest_took(trip.first_request(), listed[0].time - delay)
-    and any cli.read<Command> returned :plan(_, _, options) {
-      options.walk is not none or delay == 0
-    }
-}
-
-// Apart from help and the list of stops, all that's printed is such a menu.
-claim before Console.print(text) {
-  report.menu_text returned text or cli.read<Command> returned :stops
-} except [cli.read, cli.report]
-
-claim never uses Stdout except [Console.print, cli.read, cli.report]
-
-// It only says that there's no journey if there's none at any hour within the limits that it names.
-// It names --walk if more walking would help, and otherwise the old search found none either.
-claim before no_journey_message(named) {
-  any audit.confirm(_, trip, _, _) returned _ {
-    any OldPlanners.network returned city {
-      request = trip.first_request()
-      was_requested(city, trip)
-        and named.max_rides == request.max_rides
-        and if named.max_walking is some(limit) {
-          (any cli.read<Command> returned :plan(_, _, options) { options.walk == limit })
-            and (any legs: List<Leg> { travel.answers(city, request, legs) })
-            and every_way_walks_more(city, request, limit)
-        } else {
-          OldPlanners.fastest(_, request) returned none and is_out_of_reach(city, request)
-        }
-    }
-  }
-}
-
-// It only blames the deadline if no way suits. It gives the earliest arrival within both limits,
-// and advises more walking just when that would meet the deadline.
-claim before too_late_message(missed) {
-  any audit.confirm(_, trip, _, _) returned _ {
-    any deadline.unbeaten_choices(city, _, max_walking, _) returned _ {
-      was_requested(city, trip)
-        and is_limit_in_force(city, trip, max_walking)
-        and is_too_late(city, trip, max_walking, missed)
-    }
-  }
-}
-
-claim before io.report(code, _) {
-  code != 1 or no_journey_message returned _ or too_late_message returned _
-}
-
-// The old module that's asked is always Nairobi's.
-claim never uses OldPlanners.for_town
-
-// The network is the old module's, and the stops, limit on rides and times are the command line's.
-spec fn was_requested(city: Network, trip: Trip) -> Bool {
-  OldPlanners.network returned city and any cli.read<Command> returned :plan(from, to, options) {
-    city.is_named(trip.from, from)
-      and city.is_named(trip.to, to)
-      and trip.max_rides == options.rides
-      and is_timing_of(options, trip.timing)
-  }
-}
-
-spec fn is_timing_of(options: Options, timing: Timing) -> Bool {
-  match timing {
-    :leave_at(at) => options.by is none and (options.at is none or is_at(options.at, at))
-    :arrive_by(by) => options.at is none and is_at(options.by, by)
-    :between(at, by) => is_at(options.at, at) and is_at(options.by, by)
-  }
-}
-
-spec fn is_at(option: time.TimeOfDay?, minute: Int) -> Bool {
-  option is some(clock) and minute == clock.hour * 60 + clock.minute
-}
-
-spec fn were_searched_for(city: Network, trip: Trip, max_walking: Int, unbeaten: Choices) -> Bool {
-  any search.unbeaten_journeys(searched, asked) returned found {
-    searched == city
-      and asked == trip.first_request()
-      and if trip.has_deadline() {
-        any deadline.unbeaten_choices(_, timed, limit, first) returned choices {
-          timed == trip and limit == max_walking and first == found and choices == unbeaten
-        }
-      } else {
-        any Choices.within(offered, limit) returned choices {
-          offered == found and limit == max_walking and choices == unbeaten
-        }
-      }
-  }
-}
-
-spec fn is_limit_in_force(city: Network, trip: Trip, max_walking: Int) -> Bool {
-  any cli.read<Command> returned :plan(_, _, options) {
-    if options.walk is some(given) {
-      max_walking == given
-    } else {
-      is_default_limit(city, trip.first_request(), max_walking)
-    }
-  }
-}
-
-spec fn is_default_limit(city: Network, request: Request, max_walking: Int) -> Bool {
-  max_walking >= 30
-    and (any legs: List<Leg> {
-      travel.is_fastest(city, request, legs) and travel.is_allowed(city, request, max_walking, legs)
-    })
-    and (max_walking == 30 or every legs: List<Leg> {
-      if travel.is_fastest(city, request, legs) {
-        max_walking <= travel.after_legs(request, legs).walking
-      }
-    })
-}
-
-spec fn is_out_of_reach(city: Network, request: Request) -> Bool {
-  every depart: MinuteOfDay {
-    every legs: List<Leg> {
-      not travel.answers(city, Request { ..request, depart }, legs)
-    }
-  }
-}
-
-spec fn every_way_walks_more(city: Network, request: Request, max_walking: Int) -> Bool {
-  every depart: MinuteOfDay {
-    every legs: List<Leg> {
-      not travel.is_allowed(city, Request { ..request, depart }, max_walking, legs)
-    }
-  }
-}
-
-spec fn is_too_late(city: Network, trip: Trip, max_walking: Int, missed: TooLate) -> Bool {
-  :between(earliest, by) = trip.timing else return false
-  request = trip.first_request()
-  minutes = missed.earliest_arrival - earliest
-
-  missed.by == by
-    and (every way: Way { not travel.suits(city, trip, max_walking, way) })
-    and (any legs: List<Leg> {
-      travel.is_allowed(city, request, max_walking, legs)
-        and travel.after_legs(request, legs).minutes == minutes
-    })
-    and (every legs: List<Leg> {
-      if travel.is_allowed(city, request, max_walking, legs) {
-        minutes <= travel.after_legs(request, legs).minutes
-      }
-    })
-    and missed.would_walking_help == any way: Way {
-      travel.suits(city, trip, travel.after_way(trip, way).walking, way)
-    }
-}
-
-spec fn matches_every_rival(
-  city: Network,
-  trip: Trip,
-  max_walking: Int,
-  listed: [Choice],
-  options: Options,
-) -> Bool {
-  every way: Way {
-    if travel.suits(city, trip, max_walking, way)
-        and travel.is_in_time(city, trip, max_walking, way.time, options.spare) {
-      menu.matches(listed, options.show, travel.cost_of_way(trip, way))
-    }
-  }
-}
-
-// Without --close, nothing is.
-spec fn is_close_call(
-  city: Network,
-  trip: Trip,
-  max_walking: Int,
-  cost: Progress,
-  options: Options,
-) -> Bool {
-  options.close > 0
-    and travel.is_undercut(city, trip, max_walking, cost, options.spare, options.close)
-}
-
-spec fn lacks_only_close_calls(
-  city: Network,
-  trip: Trip,
-  max_walking: Int,
-  listed: [Choice],
-  options: Options,
-) -> Bool {
-  every way: Way {
-    cost = travel.cost_of_way(trip, way)
-    if travel.suits(city, trip, max_walking, way)
-        and travel.is_in_time(city, trip, max_walking, way.time, options.spare) {
-      (any one in listed { travel.is_no_worse(travel.cost_of(one), cost) })
-        or is_close_call(city, trip, max_walking, cost, options)
-    }
-  }
-}
 
 const nairobi_utc_offset = 3h  // Kenya has no daylight saving time.
 
@@ -452,3 +151,176 @@ fn departure(at: time.TimeOfDay?) -> MinuteOfDay {
 }
 
 fn minute_of_day(clock: time.TimeOfDay) -> MinuteOfDay { clock.hour * 60 + clock.minute }
+
+// Each claim below is about the whole program, so Stet only allows it in this file. Their terms are
+// in main_terms.stet, and in travel.stet, which says what a "way" is and when one "suits".
+
+// ---- What is printed, and for which trip ----
+
+// Apart from help and the list of stops, only a menu goes to standard output.
+claim before Console.print(text) {
+  report.menu_text returned text or cli.read<Command> returned :stops
+} except [cli.read, cli.report]
+
+claim never uses Stdout except [Console.print, cli.read, cli.report]
+
+// The menu is for the trip that was asked for.
+claim before report.menu_text(city, trip, _, _, _, _) { was_requested(city, trip) }
+
+// The limit on walking is --walk. Without that, it's 30, or the least that a fastest way walks, if
+// that's more.
+claim before report.menu_text(city, trip, max_walking, _, _, _) {
+  is_limit_in_force(city, trip, max_walking)
+}
+
+// ---- Each journey on a menu ----
+
+// **No journey is beaten by another on the menu, and each can really be made** from its own leaving
+// time, within --rides, the limit on walking and any deadline. Its totals, including its minutes on
+// foot, are those of its legs.
+claim before report.menu_text(city, trip, max_walking, listed, _, _) {
+  choices.none_is_beaten(listed)
+    and every one in listed { travel.is_genuine(city, trip, max_walking, one) }
+}
+
+// No listed journey is beaten by any other way that suits.
+claim before report.menu_text(city, trip, max_walking, listed, _, _) {
+  every one in listed { travel.is_unbeatable(city, trip, max_walking, one) }
+}
+
+// ---- Which journeys are on a menu ----
+
+// **No bargain within the limits is missed** by the journeys that the menu is chosen from.
+claim before report.menu_text(city, trip, max_walking, listed, _, _) {
+  any menu.choose(unbeaten, _, _, _) returned chosen {
+    chosen == listed and travel.has_every_bargain(city, trip, max_walking, unbeaten.all)
+  }
+}
+
+// The menu was chosen from this trip's search by the command line's limits, and its advice is for
+// those same limits. So all that's proved of `menu.choose` and `menu.left_out` holds for it.
+claim before report.menu_text(city, trip, max_walking, listed, left_out, _) {
+  any cli.read<Command> returned :plan(_, _, options) {
+    any menu.choose(unbeaten, spare, show, close) returned chosen {
+      (chosen, spare, show, close) == (listed, options.spare, options.show, options.close)
+        and were_searched_for(city, trip, max_walking, unbeaten)
+        and menu.left_out(unbeaten, listed, spare, show, close) returned left_out
+        and listed.size + left_out.count == unbeaten.all.size
+    }
+  }
+}
+
+// The menu keeps to --show and --spare.
+claim before report.menu_text(city, trip, max_walking, listed, _, _) {
+  any cli.read<Command> returned :plan(_, _, options) {
+    listed.size <= options.show and every one in listed {
+      travel.is_in_time(city, trip, max_walking, one.time, options.spare)
+    }
+  }
+}
+
+// **The first journey is a fastest way that suits,** and a cheapest of those, whatever --close is.
+claim before report.menu_text(city, trip, max_walking, listed, _, _) {
+  travel.comes_first(city, trip, max_walking, listed[0])
+}
+
+// The menu matches the fare and the changes of any way that suits and is within --spare, as far as
+// --show has room. That holds whatever --close is.
+claim before report.menu_text(city, trip, max_walking, listed, _, _) {
+  any cli.read<Command> returned :plan(_, _, options) {
+    matches_every_rival(city, trip, max_walking, listed, options)
+  }
+}
+
+// ---- What --close leaves out ----
+
+// **--close only leaves out a journey for a cheaper one** that's close behind it. A menu with a
+// place to spare matches every other way that suits and is within --spare.
+claim before report.menu_text(city, trip, max_walking, listed, _, _) {
+  any cli.read<Command> returned :plan(_, _, options) {
+    listed.size == options.show or lacks_only_close_calls(city, trip, max_walking, listed, options)
+  }
+}
+
+// --close leaves out every journey that has a cheaper way close behind it, except the first.
+claim before report.menu_text(city, trip, max_walking, listed, _, _) {
+  any cli.read<Command> returned :plan(_, _, options) {
+    every one in listed {
+      one == listed[0] or not is_close_call(city, trip, max_walking, travel.cost_of(one), options)
+    }
+  }
+}
+
+// ---- Agreement with the old module ----
+
+// The old module that's asked is always Nairobi's.
+claim never uses OldPlanners.for_town
+
+// The menu has passed the audit, which hands the old module each journey's own steps. The next two
+// claims only give the old module's answers, and don't say which steps it priced.
+claim before report.menu_text(_, trip, _, listed, _, _) {
+  audit.confirm(_, trip, listed, _) returned _
+}
+
+// The old module has priced and timed each journey just as it's listed, from its own leaving time.
+claim before report.menu_text(_, trip, _, listed, _, _) {
+  every one in listed {
+    audit.was_priced_alike(travel.setting_out(trip, one.time), one.journey)
+  }
+}
+
+// **The fastest journey takes exactly as long as the old one,** plus the delay that the menu gives.
+// Without --walk there's no delay.
+claim before report.menu_text(_, trip, _, listed, _, delay) {
+  listed.size > 0
+    and (every one in listed { listed[0].time <= one.time })
+    and audit.old_fastest_took(trip.first_request(), listed[0].time - delay)
+    and any cli.read<Command> returned :plan(_, _, options) {
+      options.walk is not none or delay == 0
+    }
+}
+
+// A menu only advises more walking if no way that suits is as fast as the old planner's.
+claim before report.menu_text(city, trip, max_walking, listed, _, delay) {
+  delay == 0 or every way: Way {
+    if travel.suits(city, trip, max_walking, way) { listed[0].time - delay < way.time }
+  }
+}
+
+// ---- Having no journey ----
+
+// The command only exits with 1 after wording one of the two messages below.
+claim before io.report(code, _) {
+  code != 1 or no_journey_message returned _ or too_late_message returned _
+}
+
+// "No journey within" means that there's none at any hour within the limits that it names. It names
+// --walk if more walking would help, and otherwise the old search found none either.
+claim before no_journey_message(named) {
+  any audit.confirm(_, trip, _, _) returned _ {
+    any OldPlanners.network returned city {
+      request = trip.first_request()
+      was_requested(city, trip)
+        and named.max_rides == request.max_rides
+        and if named.max_walking is some(limit) {
+          (any cli.read<Command> returned :plan(_, _, options) { options.walk == limit })
+            and (any legs: List<Leg> { travel.answers(city, request, legs) })
+            and every_way_walks_more(city, request, limit)
+        } else {
+          OldPlanners.fastest(_, request) returned none and is_out_of_reach(city, request)
+        }
+    }
+  }
+}
+
+// "No journey by" the deadline means that no way suits. It gives the earliest arrival within both
+// limits, and advises more walking just when that would meet the deadline.
+claim before too_late_message(missed) {
+  any audit.confirm(_, trip, _, _) returned _ {
+    any deadline.unbeaten_choices(city, _, max_walking, _) returned _ {
+      was_requested(city, trip)
+        and is_limit_in_force(city, trip, max_walking)
+        and is_too_late(city, trip, max_walking, missed)
+    }
+  }
+}
