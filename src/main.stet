@@ -3,15 +3,16 @@ part main_terms, proofs/main
 
 import cli
 import io
-import system
 import time
 import ./audit { Disagreement }
 import ./choices { Choice, Choices }
 import ./close_calls
 import ./deadline
+import ./front { Front }
 import ./journey { Journey, Leg, Request }
 import ./menu { MenuSize }
 import ./network { MinuteOfDay, Minutes, Network, Ride, StopId }
+import ./no_journey { NoJourney, TooLate }
 import ./old_planner { OldPlanner, OldPlanners }
 import ./report
 import ./search
@@ -48,18 +49,11 @@ Options is cli.Cli {
 
 type UnknownStop { name: Text }
 
-// The limit on walking is none if no amount of walking would help.
-type NoJourney { max_rides: Size, max_walking: Minutes? }
-
-// There's a journey within the limits, but --at is too late for it.
-type TooLate { by: MinuteOfDay, earliest_arrival: Minutes, would_walking_help: Bool }
-
 fn main() -> u8 {
   command = cli.read<Command>("cheaper-ways") catch e { return cli.report(e) }
   text = run(command) catch e {
     return match e {
-      NoJourney(limits) => io.report(1, "cheaper-ways: {no_journey_message(limits)}")
-      TooLate(missed) => io.report(1, "cheaper-ways: {too_late_message(missed)}")
+      NoJourney(reason) => io.report(1, "cheaper-ways: {report.no_journey_message(reason)}")
       UnknownStop(stop) =>
         io.report(2, "cheaper-ways: no stop is named {stop.name}. Try `cheaper-ways stops`")
       Disagreement(reason) => io.report(3, "cheaper-ways: {reason.message}")
@@ -68,21 +62,6 @@ fn main() -> u8 {
 
   Console.print(text)
   0
-}
-
-fn no_journey_message(limits: NoJourney) -> LogLine {
-  if limits.max_walking is some(max_walking) {
-    "there's no journey within --rides {limits.max_rides} and --walk {max_walking}"
-  } else {
-    "there's no journey within --rides {limits.max_rides}"
-  }
-}
-
-fn too_late_message(missed: TooLate) -> LogLine {
-  by = system.unquoted_line(report.clock_time(missed.by))
-  arrival = system.unquoted_line(report.clock_time(missed.earliest_arrival))
-  advice: LogLine = if missed.would_walking_help { ". Raise --walk to be in time" } else { "" }
-  "there's no journey by {by}: the earliest arrives at {arrival}{advice}"
 }
 
 fn run(command: Command) -> Text {
@@ -112,23 +91,19 @@ fn plan(planner: OldPlanner, from: Str, to: Str, options: Options) -> Text {
 
   listed = menu.choose(unbeaten, options.spare, options.show, options.close)
   proof default_limit_is_right(city, trip.first_request(), found.journeys, max_walking)
-  proof hour_is_no_help(city, trip.first_request(), found.journeys)
   proof choices_are_unbeatable(city, trip, max_walking, unbeaten)
   proof menu_matches_every_rival(city, trip, max_walking, unbeaten.all, listed, options)
   proof close_calls_are_real(city, trip, max_walking, unbeaten.all, listed, options)
 
   fewest_minutes = found.fewest_minutes()
   audit.confirm(planner, trip, listed, fewest_minutes)
-  fastest = fewest_minutes else fail NoJourney { max_rides: trip.max_rides, max_walking: none }
-  fastest_allowed = found.fewest_minutes_within(max_walking)
-    else fail NoJourney { max_rides: trip.max_rides, max_walking }
-  if trip.timing is :between(earliest, by) and listed.is_empty() {
-    would_walking_help = trip.time_available() is some(available) and fastest <= available
-    missed = TooLate { by, earliest_arrival: earliest + fastest_allowed, would_walking_help }
-    proof trip_is_missed(city, trip, max_walking, found.journeys, missed)
-    fail missed
+  if listed.is_empty() {
+    reason = no_journey.reason(trip, max_walking, found)
+    proof reason_is_true(city, trip, max_walking, found, reason)
+    fail reason
   }
 
+  fastest = fewest_minutes else panic("a journey is listed, but the search found none")
   proof default_costs_no_time(city, trip, max_walking, found.journeys, unbeaten.all, fastest)
   left_out = menu.left_out(unbeaten, listed, options.spare, options.show, options.close)
   report.menu_text(city, trip, max_walking, listed, left_out, listed[0].time - fastest)
@@ -289,38 +264,51 @@ claim before report.menu_text(city, trip, max_walking, listed, _, delay) {
 
 // ---- Having no journey ----
 
-// The command only exits with 1 after wording one of the two messages below.
-claim before io.report(code, _) {
-  code != 1 or no_journey_message returned _ or too_late_message returned _
-}
+// The command only exits with 1 after wording a reason for having no journey.
+claim before io.report(code, _) { code != 1 or report.no_journey_message returned _ }
 
-// "No journey within" means that there's none at any hour within the limits that it names. It names
-// --walk if more walking would help, and otherwise the old search found none either.
-claim before no_journey_message(named) {
-  any audit.confirm(_, trip, _, _) returned _ {
-    any OldPlanners.network returned city {
-      request = trip.first_request()
-      was_requested(city, trip)
-        and named.max_rides == request.max_rides
-        and if named.max_walking is some(limit) {
-          (any cli.read<Command> returned :plan(_, _, options) { options.walk == limit })
-            and (any legs: List<Leg> { travel.answers(city, request, legs) })
-            and every_way_walks_more(city, request, limit)
-        } else {
-          OldPlanners.fastest(_, request) returned none and is_out_of_reach(city, request)
-        }
+// --rides alone is only blamed if there's no journey within it at any hour, however much it walks,
+// and the old search found none either.
+claim before report.no_journey_message(reason) {
+  if reason is :too_few_rides(max_rides) {
+    any audit.confirm(_, trip, _, _) returned _ {
+      any OldPlanners.network returned city {
+        request = trip.first_request()
+        was_requested(city, trip)
+          and max_rides == request.max_rides
+          and OldPlanners.fastest(_, request) returned none
+          and is_out_of_reach(city, request)
+      }
     }
   }
 }
 
-// "No journey by" the deadline means that no way suits. It gives the earliest arrival within both
+// --walk is only blamed too if there's a journey within --rides, but at every hour it walks more.
+claim before report.no_journey_message(reason) {
+  if reason is :too_little_walking(max_rides, limit) {
+    any audit.confirm(_, trip, _, _) returned _ {
+      any OldPlanners.network returned city {
+        request = trip.first_request()
+        was_requested(city, trip)
+          and max_rides == request.max_rides
+          and (any cli.read<Command> returned :plan(_, _, options) { options.walk == limit })
+          and (any legs: List<Leg> { travel.answers(city, request, legs) })
+          and every_way_walks_more(city, request, limit)
+      }
+    }
+  }
+}
+
+// The deadline is only blamed if no way suits. The message gives the earliest arrival within both
 // limits, and advises more walking just when that would meet the deadline.
-claim before too_late_message(missed) {
-  any audit.confirm(_, trip, _, _) returned _ {
-    any deadline.unbeaten_choices(city, _, max_walking, _) returned _ {
-      was_requested(city, trip)
-        and is_limit_in_force(city, trip, max_walking)
-        and is_too_late(city, trip, max_walking, missed)
+claim before report.no_journey_message(reason) {
+  if reason is :too_late(missed) {
+    any audit.confirm(_, trip, _, _) returned _ {
+      any deadline.unbeaten_choices(city, _, max_walking, _) returned _ {
+        was_requested(city, trip)
+          and is_limit_in_force(city, trip, max_walking)
+          and is_too_late(city, trip, max_walking, missed)
+      }
     }
   }
 }

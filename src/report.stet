@@ -1,8 +1,10 @@
-// Writes a menu for a traveler to read.
+// Writes a menu for a traveler to read, or the reason that there's none.
+import system
 import ./choices { Choice }
 import ./journey { Journey, Request }
 import ./menu { LeftOut }
 import ./network { Minutes, Network, minutes_per_day }
+import ./no_journey { NoJourney }
 import ./trip { Timing, Trip }
 
 const action_width = 38
@@ -30,6 +32,20 @@ pub fn menu_text(
   }
 
   text
+}
+
+pub fn no_journey_message(reason: NoJourney) -> LogLine {
+  match reason {
+    :too_few_rides(max_rides) => "there's no journey within --rides {max_rides}"
+    :too_little_walking(max_rides, max_walking) =>
+      "there's no journey within --rides {max_rides} and --walk {max_walking}"
+    :too_late(missed) => {
+      by = system.unquoted_line(clock_time(missed.by))
+      arrival = system.unquoted_line(clock_time(missed.earliest_arrival))
+      hint: LogLine = if missed.would_walking_help { ". Raise --walk to be in time" } else { "" }
+      "there's no journey by {by}: the earliest arrives at {arrival}{hint}"
+    }
+  }
 }
 
 fn timing_text(timing: Timing) -> Text {

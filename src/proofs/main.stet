@@ -319,3 +319,29 @@ proof fn default_costs_no_time(
 
   choices_are_as_fast(city, trip, max_walking, found, choices)
 }
+
+// A limit that rules out all that the search found rules out every way, at any hour.
+proof fn reason_is_true(
+  city: Network,
+  trip: Trip,
+  max_walking: Minutes,
+  found: Front,
+  reason: NoJourney,
+) {
+  spec request = trip.first_request()
+
+  require travel.is_whole_search(city, request, found.journeys)
+  require travel.has_every_bargain(city, trip, max_walking, [])
+  require reason == no_journey.reason(trip, max_walking, found)
+
+  claim match reason {
+    :too_few_rides(_) => is_out_of_reach(city, request)
+    :too_little_walking(_, _) => every_way_walks_more(city, request, max_walking)
+    :too_late(missed) => is_too_late(city, trip, max_walking, missed)
+  }
+
+  hour_is_no_help(city, request, found.journeys)
+  if reason is :too_late(missed) {
+    trip_is_missed(city, trip, max_walking, found.journeys, missed)
+  }
+}
