@@ -83,17 +83,8 @@ fn plan(planner: OldPlanner, from: Str, to: Str, options: Options) -> Text {
 
   found = search.unbeaten_journeys(city, trip.first_request())
   max_walking = options.walk else walk_limit.by_default(found)
-  unbeaten = if trip.has_deadline() {
-    deadline.unbeaten_choices(city, trip, max_walking, found)
-  } else {
-    Choices.within(found, max_walking)
-  }
-
+  unbeaten = unbeaten_choices(city, trip, max_walking, found)
   listed = menu.choose(unbeaten, options.spare, options.show, options.close)
-  proof default_limit_is_right(city, trip.first_request(), found.journeys, max_walking)
-  proof choices_are_unbeatable(city, trip, max_walking, unbeaten)
-  proof menu_matches_every_rival(city, trip, max_walking, unbeaten.all, listed, options)
-  proof close_calls_are_real(city, trip, max_walking, unbeaten.all, listed, options)
 
   fewest_minutes = found.fewest_minutes()
   audit.confirm(planner, trip, listed, fewest_minutes)
@@ -104,9 +95,20 @@ fn plan(planner: OldPlanner, from: Str, to: Str, options: Options) -> Text {
   }
 
   fastest = fewest_minutes else panic("a journey is listed, but the search found none")
-  proof default_costs_no_time(city, trip, max_walking, found.journeys, unbeaten.all, fastest)
+  proof menu_is_right(city, trip, max_walking, found, unbeaten, listed, options)
   left_out = menu.left_out(unbeaten, listed, options.spare, options.show, options.close)
   report.menu_text(city, trip, max_walking, listed, left_out, listed[0].time - fastest)
+}
+
+fn unbeaten_choices(city: Network, trip: Trip, max_walking: Minutes, found: Front) -> Choices {
+  proved require travel.is_whole_search(city, trip.first_request(), found.journeys)
+  claim travel.has_every_bargain(city, trip, max_walking, result.all)
+
+  if trip.has_deadline() {
+    deadline.unbeaten_choices(city, trip, max_walking, found)
+  } else {
+    Choices.within(found, max_walking)
+  }
 }
 
 fn stop_named(city: Network, name: Str) -> StopId {

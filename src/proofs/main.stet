@@ -340,8 +340,61 @@ proof fn reason_is_true(
     :too_late(missed) => is_too_late(city, trip, max_walking, missed)
   }
 
+  claim if walk_limit.is_set_by_fastest(found.journeys, max_walking) {
+    is_default_limit(city, request, max_walking)
+  }
+
+  default_limit_is_right(city, request, found.journeys, max_walking)
   hour_is_no_help(city, request, found.journeys)
   if reason is :too_late(missed) {
     trip_is_missed(city, trip, max_walking, found.journeys, missed)
+  }
+}
+
+// What the menu does for the choices, it does for every way that suits.
+proof fn menu_is_right(
+  city: Network,
+  trip: Trip,
+  max_walking: Minutes,
+  found: Front,
+  unbeaten: Choices,
+  listed: [Choice],
+  options: Options,
+) {
+  spec request = trip.first_request()
+  spec rivals = unbeaten.all.filter(one => menu.is_in_time(one, unbeaten.all, options.spare))
+
+  require travel.is_whole_search(city, request, found.journeys)
+  require travel.has_every_bargain(city, trip, max_walking, unbeaten.all), unbeaten.all.size > 0
+  require every one in listed { menu.is_in_time(one, unbeaten.all, options.spare) }
+  require every one in rivals { menu.matches(listed, options.show, travel.cost_of(one)) }
+  require listed.size == options.show
+    or every one in rivals { listed.has(one) or menu.may_go(one, rivals, options.close) }
+
+  claim every one in unbeaten.all { travel.is_unbeatable(city, trip, max_walking, one) }
+  claim matches_every_rival(city, trip, max_walking, listed, options)
+  claim every one in listed {
+    travel.is_in_time(city, trip, max_walking, one.time, options.spare)
+  }
+
+  claim listed.size == options.show
+    or lacks_only_close_calls(city, trip, max_walking, listed, options)
+  claim every one in listed {
+    if is_close_call(city, trip, max_walking, travel.cost_of(one), options) {
+      menu.may_go(one, rivals, options.close)
+    }
+  }
+
+  claim if walk_limit.is_set_by_fastest(found.journeys, max_walking) {
+    is_default_limit(city, request, max_walking)
+      and any kept in unbeaten.all { found.fewest_minutes() == kept.time }
+  }
+
+  choices_are_unbeatable(city, trip, max_walking, unbeaten)
+  menu_matches_every_rival(city, trip, max_walking, unbeaten.all, listed, options)
+  close_calls_are_real(city, trip, max_walking, unbeaten.all, listed, options)
+  default_limit_is_right(city, request, found.journeys, max_walking)
+  if found.fewest_minutes() is some(fastest) {
+    default_costs_no_time(city, trip, max_walking, found.journeys, unbeaten.all, fastest)
   }
 }
