@@ -1,5 +1,6 @@
 // The command line and the stages of a plan, followed by what's proved about all that it prints.
 part main_terms, proofs/main
+part proofs/main/close, proofs/main/other_hours, proofs/main/rivals, proofs/main/walking
 
 import cli
 import io

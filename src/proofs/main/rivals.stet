@@ -1,0 +1,56 @@
+// Why the unbeaten choices can stand for every way that suits.
+part of main
+
+// A rival that's no worse than a choice is made needless by one, which can only be that same
+// choice.
+proof fn choices_are_unbeatable(city: Network, trip: Trip, max_walking: Int, unbeaten: Choices) {
+  require travel.has_every_bargain(city, trip, max_walking, unbeaten.all)
+  claim every one in unbeaten.all { travel.is_unbeatable(city, trip, max_walking, one) }
+}
+
+// Any allowed way to make the trip in time is no better than a journey that the menu had to
+// consider.
+proof fn menu_matches_every_rival(
+  city: Network,
+  trip: Trip,
+  max_walking: Int,
+  unbeaten: [Choice],
+  listed: [Choice],
+  options: Options,
+) {
+  require travel.has_every_bargain(city, trip, max_walking, unbeaten)
+  require every one in unbeaten {
+    if menu.is_in_time(one, unbeaten, options.spare) {
+      menu.matches(listed, options.show, travel.cost_of(one))
+    }
+  }
+
+  claim matches_every_rival(city, trip, max_walking, listed, options)
+  claim every one in listed {
+    if menu.is_in_time(one, unbeaten, options.spare) {
+      travel.is_in_time(city, trip, max_walking, one.time, options.spare)
+    }
+  }
+}
+
+// A way that suits and is in time is no better than a choice that's in time.
+proof fn ways_have_rivals(
+  city: Network,
+  trip: Trip,
+  max_walking: Int,
+  unbeaten: [Choice],
+  spare: Int,
+) {
+  spec rivals = unbeaten.filter(each => menu.is_in_time(each, unbeaten, spare))
+
+  require travel.has_every_bargain(city, trip, max_walking, unbeaten)
+
+  claim every way: Way {
+    if travel.suits(city, trip, max_walking, way)
+        and travel.is_in_time(city, trip, max_walking, way.time, spare) {
+      any one in rivals {
+        travel.is_no_worse(travel.cost_of(one), travel.cost_of_way(trip, way))
+      }
+    }
+  }
+}
