@@ -1,4 +1,7 @@
-// Leaves out the journeys that charge more to save only a few minutes.
+// Leaves out the journeys that charge more to save only a few minutes. A journey's "close rival" is
+// a cheaper one that's close behind it, and with --close above 0, a journey that has one is a
+// "close call". The terms here look among some choices. Those that end in `_among_ways`, for main's
+// claims, look at every way to make the trip.
 import ./choices { Choice, comes_first, none_is_beaten }
 import ./network { Minutes }
 
@@ -11,7 +14,13 @@ pub spec fn has_close_rival(one: Choice, rivals: [Choice], minutes: Int) -> Bool
   }
 }
 
-// Returns the rivals that remain, in the same order. One that's left out still undercuts others.
+// Only such a journey may be left out by --close.
+pub spec fn is_close_call(one: Choice, rivals: [Choice], close: Minutes) -> Bool {
+  close > 0 and has_close_rival(one, rivals, close)
+}
+
+// Returns the rivals that remain, in the same order. One that's left out is still a rival to
+// others.
 pub fn thin_out(rivals: [Choice], close: Minutes) -> List<Choice> {
   proved require none_is_beaten(rivals)
 
@@ -43,10 +52,11 @@ pub fn thin_out(rivals: [Choice], close: Minutes) -> List<Choice> {
   }
 
   first = rivals.min_by(one => (one.time, one.journey.fare))
-  rivals.filter(one => one == first or not is_undercut(one, rivals, close))
+  rivals.filter(one => one == first or not finds_close_rival(one, rivals, close))
 }
 
-fn is_undercut(one: Choice, rivals: [Choice], minutes: Minutes) -> Bool {
+// This is the test that runs. The claims check it against `has_close_rival`, so keep the two apart.
+fn finds_close_rival(one: Choice, rivals: [Choice], minutes: Minutes) -> Bool {
   rivals.any(other => {
     other.journey.fare < one.journey.fare
       and other.journey.changes() <= one.journey.changes()

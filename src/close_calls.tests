@@ -18,12 +18,12 @@ test "a journey isn't left out for one with more changes, or the same fare" {
   expect remaining(offers, 5) == offers
 }
 
-test "a journey that's left out still undercuts another" {
+test "a journey that's left out is still a close rival to another" {
   offers = [fastest, (60, 100, 1), (64, 90, 1), (68, 80, 1)]
   expect remaining(offers, 4) == [fastest, (68, 80, 1)]
 }
 
-test "a walk undercuts a ride" {
+test "a walk can be a ride's close rival" {
   walk = Journey.starting_at(0).then(Leg { to: 1, moving: 42 })
   first = journey_with((fastest, 0))
   rivals = by_minutes([first, journey_with(((40, 20, 1), 0)), walk])
@@ -44,11 +44,11 @@ test "the fastest journey stays, wherever it is among the rivals" {
   expect remaining(offers.reversed(), 1) == [(32, 90, 1), fastest]
 }
 
-test "of two that are as fast, the cheaper stays if both are undercut" {
+test "of two that are as fast, the cheaper stays if both have a close rival" {
   expect remaining([fastest, (30, 150, 2), (31, 100, 1)], 1) == [(30, 150, 2), (31, 100, 1)]
 }
 
-test "of two that are as fast, the cheaper stays even if the dearer isn't undercut" {
+test "of two that are as fast, the cheaper stays even if the dearer has no close rival" {
   offers = [fastest, (30, 150, 2), (31, 100, 2)]
   expect remaining(offers, 1) == offers
 }

@@ -192,7 +192,7 @@ claim before report.menu_text(city, trip, max_walking, listed, left_out, _) {
 claim before report.menu_text(city, trip, max_walking, listed, _, _) {
   any cli.read<Command> returned :plan(_, _, options) {
     listed.size <= options.show and every one in listed {
-      travel.is_in_time(city, trip, max_walking, one.time, options.spare)
+      travel.is_within_spare(city, trip, max_walking, one.time, options.spare)
     }
   }
 }
@@ -224,7 +224,8 @@ claim before report.menu_text(city, trip, max_walking, listed, _, _) {
 claim before report.menu_text(city, trip, max_walking, listed, _, _) {
   any cli.read<Command> returned :plan(_, _, options) {
     every one in listed {
-      one == listed[0] or not is_close_call(city, trip, max_walking, travel.cost_of(one), options)
+      one == listed[0]
+        or not is_close_call_among_ways(city, trip, max_walking, travel.cost_of(one), options)
     }
   }
 }

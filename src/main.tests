@@ -692,7 +692,7 @@ const chain_menu = """
 
   """
 
-test "a journey that --close leaves out still undercuts another" with scenarios {
+test "a journey that --close leaves out is still a close rival to another" with scenarios {
   with_tool(() => {
     expect run_command("plan bomas 'bus station' --at 08:30 --close 5")
       == CommandResult { stdout: chain_menu }
@@ -750,7 +750,7 @@ const short_spare_menu = """
 
   """
 
-test "a journey beyond --spare undercuts nothing" with scenarios {
+test "a journey beyond --spare isn't a close rival" with scenarios {
   with_tool(() => {
     expect run_command("plan 'bus station' 'city stadium' --at 08:00 --spare 8 --close 5")
       == CommandResult { stdout: short_spare_menu }

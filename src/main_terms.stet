@@ -70,7 +70,7 @@ spec fn matches_every_rival(
 ) -> Bool {
   every way: Way {
     if travel.suits(city, trip, max_walking, way)
-        and travel.is_in_time(city, trip, max_walking, way.time, options.spare) {
+        and travel.is_within_spare(city, trip, max_walking, way.time, options.spare) {
       menu.matches(listed, options.show, travel.cost_of_way(trip, way))
     }
   }
@@ -86,15 +86,15 @@ spec fn lacks_only_close_calls(
   every way: Way {
     cost = travel.cost_of_way(trip, way)
     if travel.suits(city, trip, max_walking, way)
-        and travel.is_in_time(city, trip, max_walking, way.time, options.spare) {
+        and travel.is_within_spare(city, trip, max_walking, way.time, options.spare) {
       (any one in listed { travel.is_no_worse(travel.cost_of(one), cost) })
-        or is_close_call(city, trip, max_walking, cost, options)
+        or is_close_call_among_ways(city, trip, max_walking, cost, options)
     }
   }
 }
 
 // --close is given, and a cheaper way is close enough behind this cost.
-spec fn is_close_call(
+spec fn is_close_call_among_ways(
   city: Network,
   trip: Trip,
   max_walking: Int,
@@ -102,7 +102,9 @@ spec fn is_close_call(
   options: Options,
 ) -> Bool {
   options.close > 0
-    and travel.is_undercut(city, trip, max_walking, cost, options.spare, options.close)
+    and travel.has_close_rival_among_ways(
+      city, trip, max_walking, cost, options.spare, options.close,
+    )
 }
 
 spec fn is_out_of_reach(city: Network, request: Request) -> Bool {

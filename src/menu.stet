@@ -12,23 +12,18 @@ const shillings_per_minute = 2
 pub type MenuSize = Int where it >= 1
 
 // The unbeaten journeys that aren't on a menu, and what it would take to list them all.
-pub data LeftOut { count: Size, has_close_calls: Bool, needs_spare: Bool, needs_places: Bool }
-  where (count > 0) == (has_close_calls or needs_spare or needs_places)
+pub data LeftOut { count: Size, has_close_calls: Bool, needs_spare: Bool, needs_show: Bool }
+  where (count > 0) == (has_close_calls or needs_spare or needs_show)
 
-// It takes at most `spare` longer than the fastest that was found.
-pub spec fn is_in_time(one: Choice, found: [Choice], spare: Int) -> Bool {
-  every other in found { one.time <= other.time + spare }
+// It takes at most `spare` longer than the fastest of these.
+pub spec fn is_within_spare(one: Choice, unbeaten: [Choice], spare: Int) -> Bool {
+  every other in unbeaten { one.time <= other.time + spare }
 }
 
 // Two places are enough to match a rival's fare, and three to match its changes.
-pub spec fn matches(listed: [Choice], places: Int, rival: Progress) -> Bool {
-  (places < 2 or any one in listed { one.journey.fare <= rival.fare })
-    and (places < 3 or any one in listed { one.journey.changes() <= max(rival.rides - 1, 0) })
-}
-
-// Only --close may take this journey out of the running, and only for a close rival.
-pub spec fn may_go(one: Choice, rivals: [Choice], close: Minutes) -> Bool {
-  close > 0 and close_calls.has_close_rival(one, rivals, close)
+pub spec fn matches(listed: [Choice], show: Int, rival: Progress) -> Bool {
+  (show < 2 or any one in listed { one.journey.fare <= rival.fare })
+    and (show < 3 or any one in listed { one.journey.changes() <= max(rival.rides - 1, 0) })
 }
 
 // It's the fastest, the cheapest or the one with fewest changes, once any tie is broken.
@@ -45,34 +40,36 @@ spec fn is_best_at_something(one: Choice, rivals: [Choice]) -> Bool {
 // A minute counts as 2 shillings.
 spec fn whole_cost(one: Choice) -> Int { one.journey.fare + 2 * one.time }
 
-// Returns up to `size` journeys, fastest first, that take at most `spare` longer than the fastest.
-pub fn choose(unbeaten: Choices, spare: Minutes, size: MenuSize, close: Minutes) -> List<Choice> {
-  spec rivals = unbeaten.all.filter(one => is_in_time(one, unbeaten.all, spare))
+// Returns up to `show` journeys, fastest first, that take at most `spare` longer than the fastest.
+pub fn choose(unbeaten: Choices, spare: Minutes, show: MenuSize, close: Minutes) -> List<Choice> {
+  spec rivals = unbeaten.all.filter(one => is_within_spare(one, unbeaten.all, spare))
   spec contenders = close_calls.thin_out(within_spare(unbeaten, spare), close)
 
-  claim result.size == min(size, contenders.size), none_is_beaten(result)
+  claim result.size == min(show, contenders.size), none_is_beaten(result)
   claim every one in result { unbeaten.all.has(one) }
 
   // Shortening the menu never loses the journey that comes first.
   claim unbeaten.all.is_empty() or (result.size > 0 and comes_first(result[0], unbeaten.all))
 
   // That's the only one that's listed in spite of a close rival.
-  claim every one in result { one == result[0] or not may_go(one, rivals, close) }
+  claim every one in result {
+    one == result[0] or not close_calls.is_close_call(one, rivals, close)
+  }
 
   // It keeps to the spare time, and is printed fastest first.
-  claim every one in result { is_in_time(one, unbeaten.all, spare) }
+  claim every one in result { is_within_spare(one, unbeaten.all, spare) }
   claim every i in 1..result.size { result[i - 1].time <= result[i].time }
 
   // Within that time, the second place goes to the cheapest, and the third to the fewest changes.
-  claim every rival in rivals { matches(result, size, travel.cost_of(rival)) }
+  claim every rival in rivals { matches(result, show, travel.cost_of(rival)) }
 
   // A journey is only left out for a close rival, or on a full menu.
   claim every rival in rivals {
-    result.has(rival) or may_go(rival, rivals, close) or result.size == size
+    result.has(rival) or close_calls.is_close_call(rival, rivals, close) or result.size == show
   }
 
   // A contender only loses its place on a full menu, and not to one that's just worse value.
-  claim every rival in contenders { result.has(rival) or result.size == size }
+  claim every rival in contenders { result.has(rival) or result.size == show }
   claim every rival in contenders {
     result.has(rival) or every one in result {
       is_best_at_something(one, contenders) or whole_cost(one) <= whole_cost(rival)
@@ -83,27 +80,27 @@ pub fn choose(unbeaten: Choices, spare: Minutes, size: MenuSize, close: Minutes)
   fastest = remaining.min_by(one => (one.time, one.journey.fare)) else return []
   proof first_remains(unbeaten.all, spare, close, remaining, fastest)
   ranked = by_merit(remaining, fastest)
-  placed = ranked.first_items(size)
+  placed = ranked.first_items(show)
   listed = placed.sorted_by(one => (one.time, one.journey.fare))
   prove listed[0] == fastest by { prove listed.has(fastest) }
-  prove listed.size == size or every one in remaining { listed.has(one) }
+  prove listed.size == show or every one in remaining { listed.has(one) }
   listed
 }
 
 // **--close changes neither the first journey nor the cheapest fare,** whatever the other limits.
-pub proof fn close_does_no_harm(unbeaten: Choices, spare: Minutes, size: MenuSize, close: Minutes) {
-  spec usual = choose(unbeaten, spare, size, close: 0)
-  spec thinned = choose(unbeaten, spare, size, close)
+pub proof fn close_does_no_harm(unbeaten: Choices, spare: Minutes, show: MenuSize, close: Minutes) {
+  spec usual = choose(unbeaten, spare, show, close: 0)
+  spec thinned = choose(unbeaten, spare, show, close)
 
   claim thinned.first() == usual.first()
   claim thinned.map(one => one.journey.fare).min() == usual.map(one => one.journey.fare).min()
 
   prove every one in thinned {
-    unbeaten.all.has(one) and is_in_time(one, unbeaten.all, spare)
+    unbeaten.all.has(one) and is_within_spare(one, unbeaten.all, spare)
   }
 
-  prove every one in usual { matches(thinned, size, travel.cost_of(one)) }
-  prove every one in thinned { matches(usual, size, travel.cost_of(one)) }
+  prove every one in usual { matches(thinned, show, travel.cost_of(one)) }
+  prove every one in thinned { matches(usual, show, travel.cost_of(one)) }
   lowest_fares_match(thinned, usual)
 }
 
@@ -112,7 +109,7 @@ pub fn left_out(
   unbeaten: Choices,
   listed: [Choice],
   spare: Minutes,
-  size: MenuSize,
+  show: MenuSize,
   close: Minutes,
 ) -> LeftOut {
   claim listed.size + result.count == unbeaten.all.size
@@ -122,7 +119,7 @@ pub fn left_out(
     count: unbeaten.all.size - listed.size,
     has_close_calls: close_calls.thin_out(unbeaten.all, close).size < unbeaten.all.size,
     needs_spare: within_spare(unbeaten, spare).size < unbeaten.all.size,
-    needs_places: unbeaten.all.size > size,
+    needs_show: unbeaten.all.size > show,
   }
 }
 
@@ -132,40 +129,43 @@ pub fn left_out(
 pub proof fn advice_keeps_its_word(
   unbeaten: Choices,
   spare: Minutes,
-  size: MenuSize,
+  show: MenuSize,
   close: Minutes,
   listed: [Choice],
   new_spare: Minutes,
-  new_size: MenuSize,
+  new_show: MenuSize,
   new_close: Minutes,
   next: [Choice],
 ) {
-  spec advice = left_out(unbeaten, listed, spare, size, close)
+  spec advice = left_out(unbeaten, listed, spare, show, close)
   spec gained = next.size - listed.size
 
-  spec has_time = every one in unbeaten.all { is_in_time(one, unbeaten.all, new_spare) }
+  spec has_enough_spare = every one in unbeaten.all {
+    is_within_spare(one, unbeaten.all, new_spare)
+  }
+
   spec does_all = (if advice.has_close_calls { new_close == 0 } else { new_close == close })
-    and (if advice.needs_spare { has_time } else { new_spare == spare })
-    and (if advice.needs_places { new_size >= unbeaten.all.size } else { new_size == size })
+    and (if advice.needs_spare { has_enough_spare } else { new_spare == spare })
+    and (if advice.needs_show { new_show >= unbeaten.all.size } else { new_show == show })
   spec skips_a_part = (advice.has_close_calls and new_close == close)
     or (advice.needs_spare and new_spare == spare)
-    or (advice.needs_places and new_size == size)
+    or (advice.needs_show and new_show == show)
 
-  require listed == choose(unbeaten, spare, size, close)
-  require next == choose(unbeaten, new_spare, new_size, new_close)
+  require listed == choose(unbeaten, spare, show, close)
+  require next == choose(unbeaten, new_spare, new_show, new_close)
 
   claim if does_all { gained == advice.count }
   claim if skips_a_part { gained < advice.count }
 
   when_all_remain(unbeaten, new_spare, new_close)
   prove close_calls.thin_out(unbeaten.all, 0) == unbeaten.all
-  prove if has_time { within_spare(unbeaten, new_spare) == unbeaten.all }
+  prove if has_enough_spare { within_spare(unbeaten, new_spare) == unbeaten.all }
   prove within_spare(unbeaten, spare).size <= unbeaten.all.size
   prove close_calls.thin_out(unbeaten.all, close).size <= unbeaten.all.size
 }
 
 fn within_spare(unbeaten: Choices, spare: Minutes) -> List<Choice> {
-  claim result == unbeaten.all.filter(one => is_in_time(one, unbeaten.all, spare))
+  claim result == unbeaten.all.filter(one => is_within_spare(one, unbeaten.all, spare))
   claim none_is_beaten(result)
 
   fastest = unbeaten.all.min_by(one => one.time) else return []

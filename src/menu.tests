@@ -6,9 +6,9 @@ const good_value = (40, 100, 2)
 const simplest = (70, 150, 1)
 const cheapest = (90, 90, 2)
 
-fn chosen(spare: Minutes, size: MenuSize) -> List<Totals> {
+fn chosen(spare: Minutes, show: MenuSize) -> List<Totals> {
   unbeaten = choices_of([simplest, poor_value, cheapest, fastest, good_value])
-  totals(journeys_of(choose(unbeaten, spare, size, close: 0)))
+  totals(journeys_of(choose(unbeaten, spare, show, close: 0)))
 }
 
 test "places go to the fastest, the cheapest, the simplest and then the best value" {
@@ -42,9 +42,9 @@ test "a journey is judged by its time, however few its minutes" {
 }
 
 // The third is better value than the second, and the fourth is worse.
-fn chosen_times(spare: Minutes, size: MenuSize, close: Minutes) -> List<Minutes> {
+fn chosen_times(spare: Minutes, show: MenuSize, close: Minutes) -> List<Minutes> {
   unbeaten = choices_of([(30, 200, 1), (40, 125, 1), (50, 100, 1), (55, 99, 1), (90, 90, 1)])
-  choose(unbeaten, spare, size, close).map(one => one.time)
+  choose(unbeaten, spare, show, close).map(one => one.time)
 }
 
 test "a freed place goes to the next in line, even if the cheaper journey then gets none" {
@@ -52,7 +52,7 @@ test "a freed place goes to the next in line, even if the cheaper journey then g
   expect chosen_times(60, 3, close: 5) == [30, 40, 90]
 }
 
-test "a journey beyond the spare time undercuts nothing" {
+test "a journey beyond the spare time isn't a close rival" {
   expect chosen_times(24, 9, close: 5) == [30, 40, 50]
   expect chosen_times(25, 9, close: 5) == [30, 40, 55]
 }
@@ -62,7 +62,7 @@ test "the fastest stays, and the spare time counts from it" {
   listed = choose(unbeaten, 10, 3, close: 2)
   expect totals(journeys_of(listed)) == [(40, 200, 1), (42, 150, 1)]
   expect left_out(unbeaten, listed, 10, 3, close: 2)
-    == LeftOut { count: 1, has_close_calls: false, needs_spare: true, needs_places: false }
+    == LeftOut { count: 1, has_close_calls: false, needs_spare: true, needs_show: false }
 }
 
 test "the advice names --close for a close rival beyond the spare time" {
@@ -70,7 +70,7 @@ test "the advice names --close for a close rival beyond the spare time" {
   listed = choose(unbeaten, 10, 3, close: 5)
   expect listed.size == 2 and not left_out(unbeaten, listed, 10, 3, close: 4).has_close_calls
   expect left_out(unbeaten, listed, 10, 3, close: 5)
-    == LeftOut { count: 1, has_close_calls: true, needs_spare: true, needs_places: false }
+    == LeftOut { count: 1, has_close_calls: true, needs_spare: true, needs_show: false }
 }
 
 expect choose(choices_of([]), 60, 5, close: 0) == []

@@ -8,26 +8,26 @@ import ./samples { Totals, TotalsWithWalk }
 type Visit = (StopId, TotalsWithWalk)
 
 // Any order gives the same answer, but this one doesn't spend time on walking in circles.
-fn comes_first(one: Visit, other: Visit) -> Bool { one.1 < other.1 }
+fn is_visited_before(one: Visit, other: Visit) -> Bool { one.1 < other.1 }
 
 // Returns the ways to make the trip in at most `horizon` minutes. It only leaves one out for
 // another with the same minutes and rides, that's no dearer and walks no more.
 pub fn arrivals(town: Town, request: Request, horizon: Int) -> List<TotalsWithWalk> {
   var reached = Map<(Int, Int, Int), List<(Int, Int)>>()  // By stop, minutes and rides.
   var pending = Heap<Visit>(), arrived = List<TotalsWithWalk>()
-  pending.push((request.from, ((0, 0, 0), 0)), comes_first)
-  while pending.pop(comes_first) is some((stop, ((minutes, fare, rides), walked))) {
+  pending.push((request.from, ((0, 0, 0), 0)), is_visited_before)
+  while pending.pop(is_visited_before) is some((stop, ((minutes, fare, rides), walked))) {
     if minutes > horizon or rides > request.max_rides { continue }
     edit known = reached.get_or_insert((stop, minutes, rides), [])
     if known.any(((paid, on_foot)) => paid <= fare and on_foot <= walked) { continue }
     known.push((fare, walked))
     if stop == request.to { arrived.push(((minutes, fare, rides), walked)) }
 
-    pending.push((stop, ((minutes + 1, fare, rides), walked)), comes_first)
+    pending.push((stop, ((minutes + 1, fare, rides), walked)), is_visited_before)
     for (to, added) in steps_from(town, stop, request.depart + minutes) {
       on_foot = if added.2 == 0 { walked + added.0 } else { walked }
       totals = (minutes + added.0, fare + added.1, rides + added.2)
-      pending.push((to, (totals, on_foot)), comes_first)
+      pending.push((to, (totals, on_foot)), is_visited_before)
     }
   }
 

@@ -62,7 +62,7 @@ fn timing_text(timing: Timing) -> Text {
 fn advice(left_out: LeftOut) -> Text {
   var options = List<Text>()
   if left_out.needs_spare { options.push("--spare") }
-  if left_out.needs_places { options.push("--show") }
+  if left_out.needs_show { options.push("--show") }
   more = left_out.count.with_noun("more journey", "more journeys")
   to_raise = options.join(" and ")
   if not left_out.has_close_calls { return "Raise {to_raise} to see {more}." }

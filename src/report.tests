@@ -11,7 +11,7 @@ test "a menu shows each wait, ride and walk, and what each journey is best at" {
   patient = Journey.starting_at(home)
     .then(Leg { route: "slow", to: office, pause: 5, wait: 5, moving: 50, fare: 40 })
   listed = by_minutes([quick, patient])
-  left_out = LeftOut { count: 2, has_close_calls: false, needs_spare: true, needs_places: true }
+  left_out = LeftOut { count: 2, has_close_calls: false, needs_spare: true, needs_show: true }
 
   expect menu_text(village().network(), trip, 15, listed, left_out, delay: 1) == """
     Home to Office, leaving at 08:50, walking at most 15 min
@@ -41,7 +41,7 @@ test "with a deadline, each journey has its own leaving time, which may be the d
     Choice { journey: Journey.starting_at(home).then(Leg { ..ride, fare: 30 }), time: 40 },
   ]
 
-  left_out = LeftOut { count: 0, has_close_calls: false, needs_spare: false, needs_places: false }
+  left_out = LeftOut { count: 0, has_close_calls: false, needs_spare: false, needs_show: false }
   expect menu_text(village().network(), trip, 0, listed, left_out, delay: 3) == """
     Home to Market, arriving by 00:10, walking at most 0 min
 

@@ -159,7 +159,13 @@ pub spec fn suits(city: Network, trip: Trip, max_walking: Int, way: Way) -> Bool
 }
 
 // This time is at most `spare` longer than that of any way that suits.
-pub spec fn is_in_time(city: Network, trip: Trip, max_walking: Int, time: Int, spare: Int) -> Bool {
+pub spec fn is_within_spare(
+  city: Network,
+  trip: Trip,
+  max_walking: Int,
+  time: Int,
+  spare: Int,
+) -> Bool {
   every way: Way {
     if suits(city, trip, max_walking, way) { time <= way.time + spare }
   }
@@ -176,7 +182,7 @@ pub spec fn comes_first(city: Network, trip: Trip, max_walking: Int, one: Choice
 
 // A way that suits and is within `spare` costs less than this, has no more changes, and is at most
 // `close` minutes slower.
-pub spec fn is_undercut(
+pub spec fn has_close_rival_among_ways(
   city: Network,
   trip: Trip,
   max_walking: Int,
@@ -187,7 +193,7 @@ pub spec fn is_undercut(
   any way: Way {
     other = cost_of_way(trip, way)
     suits(city, trip, max_walking, way)
-      and is_in_time(city, trip, max_walking, way.time, spare)
+      and is_within_spare(city, trip, max_walking, way.time, spare)
       and other.fare < cost.fare
       and max(other.rides - 1, 0) <= max(cost.rides - 1, 0)
       and other.minutes <= cost.minutes + close

@@ -20,26 +20,27 @@ proof fn menu_is_right(
   options: Options,
 ) {
   spec request = trip.first_request()
-  spec rivals = unbeaten.all.filter(one => menu.is_in_time(one, unbeaten.all, options.spare))
+  spec rivals = unbeaten.all.filter(one => menu.is_within_spare(one, unbeaten.all, options.spare))
 
   require travel.is_whole_search(city, request, found.journeys)
   require travel.has_every_bargain(city, trip, max_walking, unbeaten.all), unbeaten.all.size > 0
-  require every one in listed { menu.is_in_time(one, unbeaten.all, options.spare) }
+  require every one in listed { menu.is_within_spare(one, unbeaten.all, options.spare) }
   require every one in rivals { menu.matches(listed, options.show, travel.cost_of(one)) }
-  require listed.size == options.show
-    or every one in rivals { listed.has(one) or menu.may_go(one, rivals, options.close) }
+  require listed.size == options.show or every one in rivals {
+    listed.has(one) or close_calls.is_close_call(one, rivals, options.close)
+  }
 
   claim every one in unbeaten.all { travel.is_unbeatable(city, trip, max_walking, one) }
   claim matches_every_rival(city, trip, max_walking, listed, options)
   claim every one in listed {
-    travel.is_in_time(city, trip, max_walking, one.time, options.spare)
+    travel.is_within_spare(city, trip, max_walking, one.time, options.spare)
   }
 
   claim listed.size == options.show
     or lacks_only_close_calls(city, trip, max_walking, listed, options)
   claim every one in listed {
-    if is_close_call(city, trip, max_walking, travel.cost_of(one), options) {
-      menu.may_go(one, rivals, options.close)
+    if is_close_call_among_ways(city, trip, max_walking, travel.cost_of(one), options) {
+      close_calls.is_close_call(one, rivals, options.close)
     }
   }
 

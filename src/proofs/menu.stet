@@ -2,13 +2,13 @@ part of menu
 
 // The first of those that remain is the first of all, so no other was spared for coming first.
 proof fn first_remains(
-  found: [Choice],
+  unbeaten: [Choice],
   spare: Minutes,
   close: Minutes,
   remaining: [Choice],
   first: Choice,
 ) {
-  spec rivals = found.filter(one => is_in_time(one, found, spare))
+  spec rivals = unbeaten.filter(one => is_within_spare(one, unbeaten, spare))
 
   require none_is_beaten(rivals), remaining.has(first), comes_first(first, remaining)
   require every one in remaining { rivals.has(one) }
@@ -17,8 +17,10 @@ proof fn first_remains(
       == (comes_first(one, rivals) or not close_calls.has_close_rival(one, rivals, close))
   }
 
-  claim comes_first(first, found)
-  claim every one in remaining { one == first or not may_go(one, rivals, close) }
+  claim comes_first(first, unbeaten)
+  claim every one in remaining {
+    one == first or not close_calls.is_close_call(one, rivals, close)
+  }
 
   if rivals.min_by(one => (one.time, one.journey.fare)) is some(best) {
     prove comes_first(best, rivals)
@@ -41,10 +43,10 @@ proof fn lowest_fares_match(ours: [Choice], theirs: [Choice]) {
 // Every journey remains just when neither --spare nor --close, on its own, leaves one out.
 proof fn when_all_remain(unbeaten: Choices, spare: Minutes, close: Minutes) {
   spec total = unbeaten.all.size
-  spec in_time = within_spare(unbeaten, spare)
-  spec remaining = close_calls.thin_out(in_time, close)
+  spec rivals = within_spare(unbeaten, spare)
+  spec remaining = close_calls.thin_out(rivals, close)
 
   claim remaining.size <= total
   claim (remaining.size == total)
-    == (in_time.size == total and close_calls.thin_out(unbeaten.all, close).size == total)
+    == (rivals.size == total and close_calls.thin_out(unbeaten.all, close).size == total)
 }

@@ -11,18 +11,20 @@ proof fn close_rival_is_a_way(
   cost: Progress,
   options: Options,
 ) {
-  spec rivals = unbeaten.filter(each => menu.is_in_time(each, unbeaten, options.spare))
+  spec rivals = unbeaten.filter(each => menu.is_within_spare(each, unbeaten, options.spare))
 
   require travel.has_every_bargain(city, trip, max_walking, unbeaten)
   require travel.is_no_worse(travel.cost_of(one), cost)
   require close_calls.has_close_rival(one, rivals, options.close)
 
-  claim travel.is_undercut(city, trip, max_walking, cost, options.spare, options.close)
+  claim travel.has_close_rival_among_ways(
+    city, trip, max_walking, cost, options.spare, options.close,
+  )
 
   prove every other in rivals {
     travel.suits(city, trip, max_walking, travel.way_of(other))
       and travel.cost_of_way(trip, travel.way_of(other)) == travel.cost_of(other)
-      and travel.is_in_time(city, trip, max_walking, other.time, options.spare)
+      and travel.is_within_spare(city, trip, max_walking, other.time, options.spare)
   }
 }
 
@@ -35,27 +37,28 @@ proof fn close_calls_are_real(
   listed: [Choice],
   options: Options,
 ) {
-  spec rivals = unbeaten.filter(one => menu.is_in_time(one, unbeaten, options.spare))
+  spec rivals = unbeaten.filter(one => menu.is_within_spare(one, unbeaten, options.spare))
 
   require travel.has_every_bargain(city, trip, max_walking, unbeaten)
-  require listed.size == options.show
-    or every one in rivals { listed.has(one) or menu.may_go(one, rivals, options.close) }
+  require listed.size == options.show or every one in rivals {
+    listed.has(one) or close_calls.is_close_call(one, rivals, options.close)
+  }
 
   claim listed.size == options.show
     or lacks_only_close_calls(city, trip, max_walking, listed, options)
 
   claim every one in listed {
-    if is_close_call(city, trip, max_walking, travel.cost_of(one), options) {
-      menu.may_go(one, rivals, options.close)
+    if is_close_call_among_ways(city, trip, max_walking, travel.cost_of(one), options) {
+      close_calls.is_close_call(one, rivals, options.close)
     }
   }
 
   ways_have_rivals(city, trip, max_walking, unbeaten, options.spare)
   prove every one in unbeaten {
     every way: Way {
-      if menu.may_go(one, rivals, options.close)
+      if close_calls.is_close_call(one, rivals, options.close)
           and travel.is_no_worse(travel.cost_of(one), travel.cost_of_way(trip, way)) {
-        is_close_call(city, trip, max_walking, travel.cost_of_way(trip, way), options)
+        is_close_call_among_ways(city, trip, max_walking, travel.cost_of_way(trip, way), options)
       }
     }
   } by {

@@ -8,8 +8,7 @@ proof fn choices_are_unbeatable(city: Network, trip: Trip, max_walking: Int, unb
   claim every one in unbeaten.all { travel.is_unbeatable(city, trip, max_walking, one) }
 }
 
-// Any allowed way to make the trip in time is no better than a journey that the menu had to
-// consider.
+// A menu that matches each choice within --spare matches every way that suits and is within it.
 proof fn menu_matches_every_rival(
   city: Network,
   trip: Trip,
@@ -20,20 +19,20 @@ proof fn menu_matches_every_rival(
 ) {
   require travel.has_every_bargain(city, trip, max_walking, unbeaten)
   require every one in unbeaten {
-    if menu.is_in_time(one, unbeaten, options.spare) {
+    if menu.is_within_spare(one, unbeaten, options.spare) {
       menu.matches(listed, options.show, travel.cost_of(one))
     }
   }
 
   claim matches_every_rival(city, trip, max_walking, listed, options)
   claim every one in listed {
-    if menu.is_in_time(one, unbeaten, options.spare) {
-      travel.is_in_time(city, trip, max_walking, one.time, options.spare)
+    if menu.is_within_spare(one, unbeaten, options.spare) {
+      travel.is_within_spare(city, trip, max_walking, one.time, options.spare)
     }
   }
 }
 
-// A way that suits and is in time is no better than a choice that's in time.
+// A way that suits and is within --spare is no better than a choice that's within it.
 proof fn ways_have_rivals(
   city: Network,
   trip: Trip,
@@ -41,13 +40,13 @@ proof fn ways_have_rivals(
   unbeaten: [Choice],
   spare: Int,
 ) {
-  spec rivals = unbeaten.filter(each => menu.is_in_time(each, unbeaten, spare))
+  spec rivals = unbeaten.filter(each => menu.is_within_spare(each, unbeaten, spare))
 
   require travel.has_every_bargain(city, trip, max_walking, unbeaten)
 
   claim every way: Way {
     if travel.suits(city, trip, max_walking, way)
-        and travel.is_in_time(city, trip, max_walking, way.time, spare) {
+        and travel.is_within_spare(city, trip, max_walking, way.time, spare) {
       any one in rivals {
         travel.is_no_worse(travel.cost_of(one), travel.cost_of_way(trip, way))
       }
