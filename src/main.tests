@@ -1,8 +1,9 @@
+// The tests that need main's private names. Those that only run the command are in tests/.
 import system { FakeEnv, FakeLog, FakeStdout }
 import tasks
 import server/scenarios { CommandResult, run_command }
 
-fn with_tool(scene: fn()) { scenarios.run(main, autostart: false, scene) }
+pub fn with_tool(scene: fn()) { scenarios.run(main, autostart: false, scene) }
 
 const kibera_menu = """
   Kibera to Westlands, leaving at 12:00, walking at most 34 min
@@ -26,25 +27,6 @@ test "a walk saves a second fare" with scenarios {
   with_tool(() => {
     expect run_command("plan kibera westlands --at 12:00 --walk 34")
       == CommandResult { stdout: kibera_menu }
-  })
-}
-
-test "the last line names just the options that have to be raised" with scenarios {
-  with_tool(() => {
-    // Five journeys fill this menu, and the other two take too long.
-    for (options, last_line) in [
-      ("", "Raise --spare and --show to see 2 more journeys."),
-      ("--show 7", "Raise --spare to see 2 more journeys."),
-      ("--spare 144", "Raise --show to see 2 more journeys."),
-      ("--spare 143 --show 7", "Raise --spare to see 1 more journey."),
-      ("--spare 144 --show 6", "Raise --show to see 1 more journey."),
-    ] {
-      printed = run_command("plan railways embakasi --at 06:28 --walk 999 {options}").stdout
-      expect printed.lines().last() == last_line
-    }
-
-    whole = run_command("plan railways embakasi --at 06:28 --walk 999 --spare 144 --show 7").stdout
-    expect whole.contains("\n7. KSh 50, 202 min") and not whole.contains("Raise")
   })
 }
 
@@ -97,12 +79,8 @@ test "seconds in --at are ignored" with scenarios {
   })
 }
 
-test "a stop's name is matched whole, and a trip to the same stop is free" with scenarios {
+test "a trip to the same stop is free" with scenarios {
   with_tool(() => {
-    for name in ["bus", "station", "kiberas", ""] {
-      expect run_command("plan '{name}' karen").exit_code == 2
-    }
-
     expect run_command("plan 'bus station' 'BUS STATION' --at 23:59") == CommandResult {
       stdout: "Bus Station to Bus Station, leaving at 23:59, walking at most 30 min\n\n"
         + "1. KSh 0, 0 min, no changes, no walking, arriving at 23:59\n",
@@ -113,24 +91,6 @@ test "a stop's name is matched whole, and a trip to the same stop is free" with 
 test "the stops are listed in order" with scenarios {
   with_tool(() => {
     expect run_command("stops").stdout.starts_with("Airport\nAllsops\nBomas\n")
-  })
-}
-
-test "no journey exits with 1, and a wrong command line with 2" with scenarios {
-  with_tool(() => {
-    expect run_command("plan karen ruaka --rides 1") == CommandResult {
-      exit_code: 1,
-      stderr: "cheaper-ways: there's no journey within --rides 1\n",
-    }
-
-    expect run_command("plan karen mombasa") == CommandResult {
-      exit_code: 2,
-      stderr: "cheaper-ways: no stop is named mombasa. Try `cheaper-ways stops`\n",
-    }
-
-    for option in ["--rides -1", "--spare -1", "--show 0", "--at 24:00"] {
-      expect run_command("plan karen ruaka {option}").exit_code == 2
-    }
   })
 }
 
@@ -188,72 +148,6 @@ test "without --walk, a journey may walk 30 minutes in all" with scenarios {
   })
 }
 
-const eastleigh_menu = """
-  Kawangware to Eastleigh, leaving at 08:10, walking at most 30 min
-
-  1. KSh 130, 80 min, 1 change, 6 min on foot, arriving at 09:30 (fastest, fewest changes)
-     08:10  Wait for route 46                       5 min
-     08:15  Ride route 46 to Kencom                39 min  KSh 90
-     08:54  Walk to Bus Station                     6 min
-     09:00  Wait for route 9                        4 min
-     09:04  Ride route 9 to Eastleigh              26 min  KSh 40
-
-  2. KSh 120, 82 min, 2 changes, 14 min on foot, arriving at 09:32
-     08:10  Wait for route 102                     11 min
-     08:21  Ride route 102 to Kangemi              14 min  KSh 20
-     08:35  Wait for route 23                       3 min
-     08:38  Ride route 23 to Museum Hill           21 min  KSh 70
-     08:59  Walk to Ngara                          14 min
-     09:13  Wait for route 9                        4 min
-     09:17  Ride route 9 to Eastleigh              15 min  KSh 30
-
-  3. KSh 120, 85 min, 1 change, 22 min on foot, arriving at 09:35 (fewest changes)
-     08:10  Wait for route 46                       5 min
-     08:15  Ride route 46 to Kencom                39 min  KSh 90
-     08:54  Walk to Odeon                           7 min
-     09:01  Walk to Ngara                          15 min
-     09:16  Wait for route 9                        4 min
-     09:20  Ride route 9 to Eastleigh              15 min  KSh 30
-
-  4. KSh 100, 92 min, 2 changes, 30 min on foot, arriving at 09:42
-     08:10  Wait for route 102                     11 min
-     08:21  Ride route 102 to Kangemi              14 min  KSh 20
-     08:35  Wait for route 23                       3 min
-     08:38  Ride route 23 to Westlands             15 min  KSh 50
-     08:53  Walk to Museum Hill                    16 min
-     09:09  Walk to Ngara                          14 min
-     09:23  Wait for route 9                        4 min
-     09:27  Ride route 9 to Eastleigh              15 min  KSh 30
-
-  5. KSh 80, 114 min, 2 changes, 30 min on foot, arriving at 10:04 (cheapest)
-     08:10  Wait for route 102                     11 min
-     08:21  Ride route 102 to Kangemi              14 min  KSh 20
-     08:35  Wait for the fare to drop              25 min
-     09:00  Ride route 23 to Westlands             15 min  KSh 30
-     09:15  Walk to Museum Hill                    16 min
-     09:31  Walk to Ngara                          14 min
-     09:45  Wait for route 9                        4 min
-     09:49  Ride route 9 to Eastleigh              15 min  KSh 30
-
-  Raise --spare and --show to see 3 more journeys.
-
-  """
-
-test "the advice only counts journeys within the limit on walking" with scenarios {
-  with_tool(() => {
-    expect run_command("plan kawangware eastleigh --at 08:10")
-      == CommandResult { stdout: eastleigh_menu }
-  })
-}
-
-test "a cheaper journey beyond the limit on walking goes unmentioned" with scenarios {
-  with_tool(() => {
-    printed = run_command("plan kibera westlands --at 12:00").stdout
-    expect printed.contains("\n1. KSh 70, 58 min")
-    expect not printed.contains("\n2. ") and not printed.contains("--walk")
-  })
-}
-
 const stadium_menu = """
   Bus Station to City Stadium, leaving at 12:00, walking at most 30 min
 
@@ -288,63 +182,9 @@ const kencom_menu = """
 
 test "without --walk, the limit stretches to allow a fastest journey" with scenarios {
   with_tool(() => {
-    expect run_command("plan westlands kencom --at 10:00 --rides 0")
-      == CommandResult { stdout: kencom_menu }
-  })
-}
-
-test "the message for no journey only names --walk if more walking would help" with scenarios {
-  with_tool(() => {
     on_foot = "plan westlands kencom --at 10:00 --rides 0"
+    expect run_command(on_foot) == CommandResult { stdout: kencom_menu }
     expect run_command("{on_foot} --walk 52").stdout == kencom_menu
-    expect run_command("{on_foot} --walk 51") == CommandResult {
-      exit_code: 1,
-      stderr: "cheaper-ways: there's no journey within --rides 0 and --walk 51\n",
-    }
-
-    expect run_command("plan karen ruaka --rides 1 --walk 0") == CommandResult {
-      exit_code: 1,
-      stderr: "cheaper-ways: there's no journey within --rides 1\n",
-    }
-  })
-}
-
-test "--walk has to be a whole number, 0 or more" with scenarios {
-  with_tool(() => {
-    for minutes in ["-1", "1.5", "ten", "10m", "''", ""] {
-      refused = run_command("plan kibera westlands --at 12:00 --walk {minutes}")
-      expect refused.exit_code == 2 and refused.stdout == "" and refused.stderr.contains("--walk")
-    }
-  })
-}
-
-const short_walk_menu = """
-  Kibera to Westlands, leaving at 12:00, walking at most 9 min
-
-  1. KSh 130, 83 min, 3 changes, 6 min on foot, arriving at 13:23
-     12:00  Wait for route 8                        5 min
-     12:05  Ride route 8 to Railways               31 min  KSh 50
-     12:36  Walk to Bus Station                     6 min
-     12:42  Wait for route 9                        4 min
-     12:46  Ride route 9 to Ngara                  11 min  KSh 20
-     12:57  Wait for route 45                       3 min
-     13:00  Ride route 45 to Odeon                  7 min  KSh 20
-     13:07  Wait for route 23                       3 min
-     13:10  Ride route 23 to Westlands             13 min  KSh 40
-
-  Raise --spare to see 1 more journey.
-
-  Raise --walk to arrive 25 min sooner.
-
-  """
-
-test "if the limit rules out every fastest journey, the menu says what that costs" with scenarios {
-  with_tool(() => {
-    trip = "plan kibera westlands --at 12:00"
-    expect run_command("{trip} --walk 9 --spare 0") == CommandResult { stdout: short_walk_menu }
-    expect run_command("{trip} --walk 9").stdout
-      .ends_with("\n\nRaise --walk to arrive 25 min sooner.\n")
-    expect not run_command("{trip} --walk 10").stdout.contains("Raise --walk")
   })
 }
 
@@ -365,22 +205,6 @@ test "with --by, leaving earlier can board before fares rise" with scenarios {
   with_tool(() => {
     expect run_command("plan kawangware kencom --by 07:30")
       == CommandResult { stdout: before_rush_menu }
-  })
-}
-
-const late_start_menu = """
-  Kawangware to Kencom, leaving at 06:25 or later, arriving by 07:30, walking at most 30 min
-
-  1. KSh 90, 44 min, no changes, no walking, leaving at 06:46, arriving at 07:30
-     06:46  Wait for route 46                       5 min
-     06:51  Ride route 46 to Kencom                39 min  KSh 90
-
-  """
-
-test "journeys that leave before --at don't exist, even for the advice" with scenarios {
-  with_tool(() => {
-    expect run_command("plan kawangware kencom --by 07:30 --at 06:25")
-      == CommandResult { stdout: late_start_menu }
   })
 }
 
@@ -546,48 +370,6 @@ test "a deadline can be the next day, and more walking can mean leaving later" w
   })
 }
 
-test "if --at is too late, the message gives the earliest arrival" with scenarios {
-  with_tool(() => {
-    for (trip, rest) in [
-      ("kawangware kencom --by 08:30 --at 07:47", "08:30: the earliest arrives at 08:31"),
-      ("kawangware kencom --by 23:50 --at 23:50", "23:50: the earliest arrives at 00:34"),
-      ("kibera westlands --by 13:00 --at 12:03 --walk 9", "13:00: the earliest arrives at 13:26"),
-      (
-        "kibera westlands --by 13:00 --at 12:02 --walk 9",
-        "13:00: the earliest arrives at 13:25. Raise --walk to be in time",
-      ),
-    ] {
-      expect run_command("plan {trip}")
-        == CommandResult { exit_code: 1, stderr: "cheaper-ways: there's no journey by {rest}\n" }
-    }
-
-    expect run_command("plan kawangware kencom --by 08:30 --at 07:46").exit_code == 0
-  })
-}
-
-test "if there's no journey at any hour, the deadline isn't blamed" with scenarios {
-  with_tool(() => {
-    for trip in ["karen ruaka --rides 1", "westlands kencom --rides 0 --walk 51"] {
-      refused = run_command("plan {trip} --at 10:00")
-      expect refused.exit_code == 1
-      expect run_command("plan {trip} --by 10:00") == refused
-      expect run_command("plan {trip} --by 10:00 --at 09:59") == refused
-    }
-  })
-}
-
-test "--walk is named for no journey even if no walking would meet the deadline" with scenarios {
-  with_tool(() => {
-    for (walk, rest) in [
-      (6, "within --rides 2 and --walk 6"),
-      (9999, "by 19:07: the earliest arrives at 19:51"),
-    ] {
-      expect run_command("plan ruaka buruburu --at 18:14 --by 19:07 --rides 2 --walk {walk}")
-        == CommandResult { exit_code: 1, stderr: "cheaper-ways: there's no journey {rest}\n" }
-    }
-  })
-}
-
 test "--by alone can offer a journey that has already left" with scenarios {
   with_tool(() => {
     trip = "plan kawangware kencom --by 12:20"  // A test starts at 12:00 in Nairobi.
@@ -614,16 +396,11 @@ test "a trip to the same stop leaves at the deadline" with scenarios {
   })
 }
 
-test "--by is written and refused as --at is" with scenarios {
+test "seconds in --by are ignored, even in telling which time is earlier" with scenarios {
   with_tool(() => {
     trip = "plan kawangware kencom"
     expect run_command("{trip} --by 07:30:59").stdout == before_rush_menu
     expect run_command("{trip} --by 07:30:10 --at 07:30:20").exit_code == 1
-
-    for clock in ["24:00", "7:30", "07:60", "noon", "''", ""] {
-      message = run_command("{trip} --at {clock}").stderr.replace("--at", "--by")
-      expect run_command("{trip} --by {clock}") == CommandResult { exit_code: 2, stderr: message }
-    }
   })
 }
 
@@ -696,41 +473,6 @@ test "a journey that --close leaves out is still a close rival to another" with 
   with_tool(() => {
     expect run_command("plan bomas 'bus station' --at 08:30 --close 5")
       == CommandResult { stdout: chain_menu }
-  })
-}
-
-const roysambu_menu = """
-  Kencom to Roysambu, leaving at 08:30, walking at most 30 min
-
-  1. KSh 120, 37 min, no changes, 7 min on foot, arriving at 09:07 (fastest)
-     08:30  Walk to Odeon                           7 min
-     08:37  Wait for route 45X                      8 min
-     08:45  Ride route 45X to Roysambu             22 min  KSh 120
-
-  2. KSh 90, 46 min, no changes, 7 min on foot, arriving at 09:16
-     08:30  Walk to Odeon                           7 min
-     08:37  Wait for route 45                       3 min
-     08:40  Ride route 45 to Roysambu              36 min  KSh 90
-
-  3. KSh 80, 52 min, no changes, 7 min on foot, arriving at 09:22
-     08:30  Walk to Odeon                           7 min
-     08:37  Wait for the fare to drop              23 min
-     09:00  Ride route 45X to Roysambu             22 min  KSh 80
-
-  4. KSh 40, 59 min, no changes, 22 min on foot, arriving at 09:29 (cheapest)
-     08:30  Walk to Odeon                           7 min
-     08:37  Walk to Ngara                          15 min
-     08:52  Wait for the fare to drop               8 min
-     09:00  Ride route 45 to Roysambu              29 min  KSh 40
-
-  Drop --close and raise --show to see 2 more journeys.
-
-  """
-
-test "the advice names --show just when it would without --close" with scenarios {
-  with_tool(() => {
-    expect run_command("plan kencom roysambu --at 08:30 --close 5")
-      == CommandResult { stdout: roysambu_menu }
   })
 }
 
@@ -966,66 +708,5 @@ test "--close keeps the cheaper of two journeys that leave latest" with scenario
     trip = "plan umoja parklands --by 09:39 --walk 15 --close 8"
     expect run_command("{trip} --show 1").stdout.contains("\n1. KSh 130, 81 min")
     expect run_command(trip) == CommandResult { stdout: parklands_menu }
-  })
-}
-
-const yaya_menu = """
-  Kangemi to Yaya, leaving at 07:44, walking at most 30 min
-
-  1. KSh 80, 51 min, 1 change, no walking, arriving at 08:35 (fastest)
-     07:44  Wait for route 102                     11 min
-     07:55  Ride route 102 to Kawangware           14 min  KSh 20
-     08:09  Wait for route 46                       5 min
-     08:14  Ride route 46 to Yaya                  21 min  KSh 60
-
-  2. KSh 70, 96 min, 1 change, 10 min on foot, arriving at 09:20 (cheapest)
-     07:44  Wait for route 102                     11 min
-     07:55  Ride route 102 to Dagoretti Corner     25 min  KSh 30
-     08:20  Wait for the fare to drop              40 min
-     09:00  Ride route 111 to Prestige             10 min  KSh 40
-     09:10  Walk to Yaya                           10 min
-
-  Drop --close and raise --spare to see 1 more journey.
-
-  """
-
-test "the advice names --close if raising --spare would bring a close call" with scenarios {
-  with_tool(() => {
-    trip = "plan kangemi yaya --at 07:44"
-    expect run_command("{trip} --close 5") == CommandResult { stdout: yaya_menu }
-    expect not run_command("{trip} --close 5 --spare 999").stdout.contains("\n3. ")
-    expect run_command("{trip} --spare 999").stdout.contains("\n3. ")
-  })
-}
-
-const lavington_journey = """
-  Railways to Lavington, arriving by 08:30, walking at most 30 min
-
-  1. KSh 80, 42 min, no changes, 9 min on foot, leaving at 07:48, arriving at 08:30
-     07:48  Walk to Kencom                          9 min
-     07:57  Wait for route 46                       5 min
-     08:02  Ride route 46 to Lavington             28 min  KSh 80
-  """
-
-test "the advice only names --close if it's enough to leave a journey out" with scenarios {
-  with_tool(() => {
-    for (close, advice) in [(3, "Raise --spare"), (4, "Drop --close and raise --spare")] {
-      expect run_command("plan railways lavington --by 08:30 --close {close}")
-        == CommandResult { stdout: "{lavington_journey}\n\n{advice} to see 2 more journeys.\n" }
-    }
-  })
-}
-
-test "--close is written and refused as --spare is" with scenarios {
-  with_tool(() => {
-    trip = "plan bomas kencom --at 08:30"
-    expect run_command("{trip} --close 0") == run_command(trip)
-
-    for minutes in ["-1", "1.5", "ten", "10m", "9223372036854775808", "''", ""] {
-      message = run_command("{trip} --spare {minutes}").stderr.replace("--spare", "--close")
-      expect message.contains("--close")
-      expect run_command("{trip} --close {minutes}")
-        == CommandResult { exit_code: 2, stderr: message }
-    }
   })
 }
