@@ -1,7 +1,7 @@
 // The tests that need main's private names. Those that only run the command are in tests/.
 import system { FakeEnv, FakeLog, FakeStdout }
 import tasks
-import server/scenarios { CommandResult, run_command }
+import server/scenarios { run_command }
 
 pub fn with_tool(scene: fn()) { scenarios.run(main, autostart: false, scene) }
 

@@ -58,6 +58,34 @@ test "fares rise from 06:30 to 09:00 and from 16:30 to 19:30" with scenarios {
   })
 }
 
+const fare_drop_menu = """
+  Odeon to Roysambu, leaving at 19:21, walking at most 30 min
+
+  1. KSh 120, 30 min, no changes, no walking, arriving at 19:51 (fastest)
+     19:21  Wait for route 45X                      8 min
+     19:29  Ride route 45X to Roysambu             22 min  KSh 120
+
+  2. KSh 80, 31 min, no changes, no walking, arriving at 19:52
+     19:21  Wait for the fare to drop               9 min
+     19:30  Ride route 45X to Roysambu             22 min  KSh 80
+
+  3. KSh 50, 45 min, no changes, no walking, arriving at 20:06
+     19:21  Wait for the fare to drop               9 min
+     19:30  Ride route 45 to Roysambu              36 min  KSh 50
+
+  4. KSh 40, 47 min, no changes, 15 min on foot, arriving at 20:08 (cheapest)
+     19:21  Walk to Ngara                          15 min
+     19:36  Wait for route 45                       3 min
+     19:39  Ride route 45 to Roysambu              29 min  KSh 40
+
+  """
+
+test "waiting for the fare to drop is offered, even if that's just a minute more" with scenarios {
+  with_tool(() => {
+    expect run_command("plan Odeon Roysambu --at 19:21") == CommandResult { stdout: fare_drop_menu }
+  })
+}
+
 test "a trip to the same stop is free" with scenarios {
   with_tool(() => {
     expect run_command("plan 'bus station' 'BUS STATION' --at 23:59") == CommandResult {
@@ -67,8 +95,17 @@ test "a trip to the same stop is free" with scenarios {
   })
 }
 
+const stop_names: List<Text> = [
+  "Airport", "Allsops", "Bomas", "Buruburu", "Bus Station", "Cabanas", "City Stadium",
+  "Dagoretti Corner", "Donholm", "Eastleigh", "Embakasi", "Gigiri", "Gikomba", "Githurai",
+  "Hurlingham", "Kangemi", "Karen", "Kariobangi", "Kawangware", "Kayole", "Kencom",
+  "Kenyatta Hospital", "Kibera", "Kileleshwa", "Langata", "Lavington", "Museum Hill", "Ngara",
+  "Nyayo Stadium", "Odeon", "Pangani", "Parklands", "Pipeline", "Prestige", "Railways", "Rongai",
+  "Roysambu", "Ruaka", "South B", "Umoja", "Uthiru", "Westlands", "Wilson", "Yaya",
+]
+
 test "the stops are listed in order" with scenarios {
   with_tool(() => {
-    expect run_command("stops").stdout.starts_with("Airport\nAllsops\nBomas\n")
+    expect run_command("stops") == CommandResult { stdout: stop_names.join("\n") + "\n" }
   })
 }

@@ -26,7 +26,10 @@ test "seconds in --by are ignored, even in telling which time is earlier" with s
   with_tool(() => {
     trip = "plan kawangware kencom"
     expect run_command("{trip} --by 07:30:59").stdout == before_rush_menu
-    expect run_command("{trip} --by 07:30:10 --at 07:30:20").exit_code == 1
+    expect run_command("{trip} --by 07:30:10 --at 07:30:20") == CommandResult {
+      exit_code: 1,
+      stderr: "cheaper-ways: there's no journey by 07:30: the earliest arrives at 08:14\n",
+    }
   })
 }
 
@@ -173,11 +176,21 @@ test "--by alone can offer a journey that has already left" with scenarios {
   })
 }
 
+const tomorrow_menu = """
+  Kawangware to Kencom, leaving at 08:31 or later, arriving by 08:30 the next day, walking at most 30 min
+
+  1. KSh 90, 44 min, no changes, no walking, leaving at 07:46, arriving at 08:30
+     07:46  Wait for route 46                       5 min
+     07:51  Ride route 46 to Kencom                39 min  KSh 90
+
+  Raise --spare to see 1 more journey.
+
+  """
+
 test "a deadline that's a minute before --at is on the next day" with scenarios {
   with_tool(() => {
-    printed = run_command("plan kawangware kencom --at 08:31 --by 08:30").stdout
-    expect printed.contains("arriving by 08:30 the next day")
-      and printed.contains("leaving at 07:46, arriving at 08:30")
+    expect run_command("plan kawangware kencom --at 08:31 --by 08:30")
+      == CommandResult { stdout: tomorrow_menu }
   })
 }
 
@@ -210,10 +223,13 @@ test "a deadline can be the next day, and more walking can mean leaving later" w
 
 test "a trip to the same stop leaves at the deadline" with scenarios {
   with_tool(() => {
+    journey = "1. KSh 0, 0 min, no changes, no walking, leaving at 08:00, arriving at 08:00"
+    expect run_command("plan karen KAREN --by 08:00") == CommandResult {
+      stdout: "Karen to Karen, arriving by 08:00, walking at most 30 min\n\n{journey}\n",
+    }
+
     for at in ["", "--at 07:00", "--at 08:00", "--at 08:01"] {
-      expect run_command("plan karen karen --by 08:00 {at}").stdout.ends_with(
-        "\n\n1. KSh 0, 0 min, no changes, no walking, leaving at 08:00, arriving at 08:00\n"
-      )
+      expect run_command("plan karen karen --by 08:00 {at}").stdout.ends_with("\n\n{journey}\n")
     }
   })
 }

@@ -78,6 +78,11 @@ test "if --at is too late, the message gives the earliest arrival" with scenario
 
 test "a stop's name is only matched whole" with scenarios {
   with_tool(() => {
+    expect run_command("plan bus Karen --at 12:00") == CommandResult {
+      exit_code: 2,
+      stderr: "cheaper-ways: no stop is named bus. Try `cheaper-ways stops`\n",
+    }
+
     for name in ["bus", "station", "kiberas", ""] {
       expect run_command("plan '{name}' karen").exit_code == 2
     }

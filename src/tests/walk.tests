@@ -78,3 +78,39 @@ test "a journey with no walks says so" with scenarios {
       == CommandResult { stdout: stadium_menu }
   })
 }
+
+const no_walking_menu = """
+  Bomas to Museum Hill, leaving at 12:00, walking at most 0 min
+
+  1. KSh 150, 77 min, 4 changes, no walking, arriving at 13:17 (fastest)
+     12:00  Wait for route 125                      6 min
+     12:06  Ride route 125 to Nyayo Stadium        21 min  KSh 50
+     12:27  Wait for route 33                       4 min
+     12:31  Ride route 33 to Bus Station           11 min  KSh 30
+     12:42  Wait for route 9                        4 min
+     12:46  Ride route 9 to Ngara                  11 min  KSh 20
+     12:57  Wait for route 45                       3 min
+     13:00  Ride route 45 to Odeon                  7 min  KSh 20
+     13:07  Wait for route 23                       3 min
+     13:10  Ride route 23 to Museum Hill            7 min  KSh 30
+
+  2. KSh 140, 108 min, 3 changes, no walking, arriving at 13:48 (cheapest, fewest changes)
+     12:00  Wait for route 24                      12 min
+     12:12  Ride route 24 to Karen                 15 min  KSh 30
+     12:27  Wait for route 111                      5 min
+     12:32  Ride route 111 to Dagoretti Corner     16 min  KSh 40
+     12:48  Wait for route 102                     11 min
+     12:59  Ride route 102 to Kangemi              25 min  KSh 30
+     13:24  Wait for route 23                       3 min
+     13:27  Ride route 23 to Museum Hill           21 min  KSh 40
+
+  Raise --walk to arrive 16 min sooner.
+
+  """
+
+test "--walk 0 allows only rides" with scenarios {
+  with_tool(() => {
+    expect run_command("plan Bomas 'Museum Hill' --at 12:00 --rides 5 --walk 0")
+      == CommandResult { stdout: no_walking_menu }
+  })
+}
