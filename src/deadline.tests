@@ -17,19 +17,27 @@ fn outcomes(planner: OldPlanner, trip: Trip, max_walking: Minutes = 30) -> List<
 
 fn outcome_of(one: Choice) -> Outcome {
   made = one.journey
-  ((Int(one.time), Int(made.fare), Int(made.rides)), Int(made.walking), Int(made.minutes))
+  Outcome {
+    time: one.time,
+    fare: made.fare,
+    rides: made.rides,
+    walking: made.walking,
+    minutes: made.minutes,
+  }
 }
 
 fn commute(timing: Timing) -> Trip { Trip { from: home, to: office, timing, max_rides: 3 } }
 
 // Returns the time and fare of each choice.
 fn prices(planner: OldPlanner, trip: Trip) -> List<(Int, Int)> {
-  outcomes(planner, trip).map(((totals, _, _)) => (totals.0, totals.1))
+  outcomes(planner, trip).map(one => (one.time, one.fare))
 }
 
 test "outside rush hour, each journey leaves just in time" {
-  expect outcomes(village(), commute(:arrive_by(13 * 60)))
-    == [((29, 60, 2), 4, 29), ((55, 40, 1), 0, 55)]
+  expect outcomes(village(), commute(:arrive_by(13 * 60))) == [
+    Outcome { time: 29, fare: 60, rides: 2, walking: 4, minutes: 29 },
+    Outcome { time: 55, fare: 40, rides: 1, minutes: 55 },
+  ]
 }
 
 test "leaving earlier is kept if it boards before fares rise, unless that's too early" {
@@ -42,7 +50,8 @@ test "leaving earlier is kept if it boards before fares rise, unless that's too 
 
 test "staying put leaves at the deadline, and nothing reaches the island" {
   timing = each(Timing.arrive_by(0), :between(0, 0), :between(1, 0))
-  expect outcomes(village(), Trip { ..commute(timing), to: home }) == [((0, 0, 0), 0, 0)]
+  expect outcomes(village(), Trip { ..commute(timing), to: home })
+    == [Outcome { time: 0, fare: 0, rides: 0, minutes: 0 }]
   expect outcomes(village(), Trip { ..commute(timing), to: island }) == []
 }
 
@@ -71,8 +80,10 @@ test "of journeys that leave together and tie, the first to arrive is chosen" {
     rush_hours: [RushHour { start: 30, end: 90 }],
   })
 
-  expect outcomes(planner, Trip { from: 0, to: 1, timing: :arrive_by(60), max_rides: 1 })
-    == [((10, 20, 1), 0, 10), ((31, 10, 1), 0, 10)]
+  expect outcomes(planner, Trip { from: 0, to: 1, timing: :arrive_by(60), max_rides: 1 }) == [
+    Outcome { time: 10, fare: 20, rides: 1, minutes: 10 },
+    Outcome { time: 31, fare: 10, rides: 1, minutes: 10 },
+  ]
 }
 
 test "on random towns, it agrees with a slow model and with the old module" (seed: u64) {
@@ -90,6 +101,6 @@ test "on random towns, it agrees with a slow model and with the old module" (see
     available = rng.below(40)
     timing = Timing.between((deadline - available).floor_mod(24 * 60), deadline)
     expect outcomes(planner, Trip { ..trip, timing }, max_walking)
-      == model.unbeaten_by(ways.filter(one => one.0.0 <= available), max_walking)
+      == model.unbeaten_by(ways.filter(one => one.time <= available), max_walking)
   }
 }

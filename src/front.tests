@@ -1,22 +1,45 @@
-import ./samples { front_of, front_with_walks, totals, totals_with_walks }
+import ./samples { Totals, front_of, totals }
 
 test "journeys that are each best at something all stay" {
-  offers = [(30, 100, 2), (50, 60, 2), (60, 120, 1)]
+  offers = [
+    Totals { minutes: 30, fare: 100, rides: 2 },
+    Totals { minutes: 50, fare: 60, rides: 2 },
+    Totals { minutes: 60, fare: 120, rides: 1 },
+  ]
   expect totals(front_of(offers).journeys) == offers
 }
 
 test "a tie or a worse journey is turned away" {
-  offers = [(30, 100, 2), (30, 100, 2), (31, 100, 2), (30, 110, 2), (30, 100, 3)]
-  expect totals(front_of(offers).journeys) == [(30, 100, 2)]
+  offers = [
+    Totals { minutes: 30, fare: 100, rides: 2 },
+    Totals { minutes: 30, fare: 100, rides: 2 },
+    Totals { minutes: 31, fare: 100, rides: 2 },
+    Totals { minutes: 30, fare: 110, rides: 2 },
+    Totals { minutes: 30, fare: 100, rides: 3 },
+  ]
+  expect totals(front_of(offers).journeys) == [Totals { minutes: 30, fare: 100, rides: 2 }]
 }
 
 test "a better journey replaces all those that it beats" {
-  offers = [(30, 100, 2), (50, 60, 2), (60, 120, 1), (30, 60, 2)]
-  expect totals(front_of(offers).journeys) == [(60, 120, 1), (30, 60, 2)]
+  offers = [
+    Totals { minutes: 30, fare: 100, rides: 2 },
+    Totals { minutes: 50, fare: 60, rides: 2 },
+    Totals { minutes: 60, fare: 120, rides: 1 },
+    Totals { minutes: 30, fare: 60, rides: 2 },
+  ]
+  expect totals(front_of(offers).journeys)
+    == [Totals { minutes: 60, fare: 120, rides: 1 }, Totals { minutes: 30, fare: 60, rides: 2 }]
 }
 
 test "a worse journey stays if it walks less, and a tie goes to the one that walks least" {
-  offers = [((30, 100, 2), 20), ((40, 110, 3), 5), ((30, 100, 2), 19), ((31, 100, 2), 19)]
-  expect totals_with_walks(front_with_walks(offers).journeys)
-    == [((40, 110, 3), 5), ((30, 100, 2), 19)]
+  offers = [
+    Totals { minutes: 30, fare: 100, rides: 2, walking: 20 },
+    Totals { minutes: 40, fare: 110, rides: 3, walking: 5 },
+    Totals { minutes: 30, fare: 100, rides: 2, walking: 19 },
+    Totals { minutes: 31, fare: 100, rides: 2, walking: 19 },
+  ]
+  expect totals(front_of(offers).journeys) == [
+    Totals { minutes: 40, fare: 110, rides: 3, walking: 5 },
+    Totals { minutes: 30, fare: 100, rides: 2, walking: 19 },
+  ]
 }

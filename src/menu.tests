@@ -1,10 +1,10 @@
 import ./samples { Totals, choices_of, journey_with, journeys_of, totals }
 
-const fastest = (30, 200, 3)
-const poor_value = (35, 195, 3)
-const good_value = (40, 100, 2)
-const simplest = (70, 150, 1)
-const cheapest = (90, 90, 2)
+const fastest = Totals { minutes: 30, fare: 200, rides: 3 }
+const poor_value = Totals { minutes: 35, fare: 195, rides: 3 }
+const good_value = Totals { minutes: 40, fare: 100, rides: 2 }
+const simplest = Totals { minutes: 70, fare: 150, rides: 1 }
+const cheapest = Totals { minutes: 90, fare: 90, rides: 2 }
 
 fn chosen(spare: Minutes, show: MenuSize) -> List<Totals> {
   unbeaten = choices_of([simplest, poor_value, cheapest, fastest, good_value])
@@ -26,13 +26,17 @@ test "a journey is left out if there isn't time for it" {
 }
 
 test "of two that are fastest, the cheaper comes first" {
-  unbeaten = choices_of([(30, 90, 1), (30, 80, 2)])
-  expect totals(journeys_of(choose(unbeaten, 0, 1, close: 0))) == [(30, 80, 2)]
+  unbeaten = choices_of([
+    Totals { minutes: 30, fare: 90, rides: 1 },
+    Totals { minutes: 30, fare: 80, rides: 2 },
+  ])
+  expect totals(journeys_of(choose(unbeaten, 0, 1, close: 0)))
+    == [Totals { minutes: 30, fare: 80, rides: 2 }]
 }
 
 test "a journey is judged by its time, however few its minutes" {
-  late = Choice { journey: journey_with(((40, 100, 1), 0)), time: 40 }
-  early = Choice { journey: journey_with(((20, 50, 1), 0)), time: 70 }
+  late = Choice { journey: journey_with(Totals { minutes: 40, fare: 100, rides: 1 }), time: 40 }
+  early = Choice { journey: journey_with(Totals { minutes: 20, fare: 50, rides: 1 }), time: 70 }
   var unbeaten = Choices.new()
   for offered in [early, late] { unbeaten.offer(offered) }
 
@@ -43,7 +47,13 @@ test "a journey is judged by its time, however few its minutes" {
 
 // The third is better value than the second, and the fourth is worse.
 fn chosen_times(spare: Minutes, show: MenuSize, close: Minutes) -> List<Minutes> {
-  unbeaten = choices_of([(30, 200, 1), (40, 125, 1), (50, 100, 1), (55, 99, 1), (90, 90, 1)])
+  unbeaten = choices_of([
+    Totals { minutes: 30, fare: 200, rides: 1 },
+    Totals { minutes: 40, fare: 125, rides: 1 },
+    Totals { minutes: 50, fare: 100, rides: 1 },
+    Totals { minutes: 55, fare: 99, rides: 1 },
+    Totals { minutes: 90, fare: 90, rides: 1 },
+  ])
   choose(unbeaten, spare, show, close).map(one => one.time)
 }
 
@@ -58,15 +68,24 @@ test "a journey beyond the spare time isn't a close rival" {
 }
 
 test "the fastest stays, and the spare time counts from it" {
-  unbeaten = choices_of([(40, 200, 1), (42, 150, 1), (51, 100, 1)])
+  unbeaten = choices_of([
+    Totals { minutes: 40, fare: 200, rides: 1 },
+    Totals { minutes: 42, fare: 150, rides: 1 },
+    Totals { minutes: 51, fare: 100, rides: 1 },
+  ])
   listed = choose(unbeaten, 10, 3, close: 2)
-  expect totals(journeys_of(listed)) == [(40, 200, 1), (42, 150, 1)]
+  expect totals(journeys_of(listed))
+    == [Totals { minutes: 40, fare: 200, rides: 1 }, Totals { minutes: 42, fare: 150, rides: 1 }]
   expect left_out(unbeaten, listed, 10, 3, close: 2)
     == LeftOut { count: 1, has_close_calls: false, needs_spare: true, needs_show: false }
 }
 
 test "the advice names --close for a close rival beyond the spare time" {
-  unbeaten = choices_of([(30, 200, 1), (40, 125, 1), (45, 100, 1)])
+  unbeaten = choices_of([
+    Totals { minutes: 30, fare: 200, rides: 1 },
+    Totals { minutes: 40, fare: 125, rides: 1 },
+    Totals { minutes: 45, fare: 100, rides: 1 },
+  ])
   listed = choose(unbeaten, 10, 3, close: 5)
   expect listed.size == 2 and not left_out(unbeaten, listed, 10, 3, close: 4).has_close_calls
   expect left_out(unbeaten, listed, 10, 3, close: 5)

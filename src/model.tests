@@ -3,31 +3,34 @@
 import ./journey { Request }
 import ./network { StopId }
 import ./old_planner { Town }
-import ./samples { Totals, TotalsWithWalk }
+import ./samples { Totals }
 
-type Visit = (StopId, TotalsWithWalk)
+data Visit { stop: StopId, totals: Totals }
 
 // Any order gives the same answer, but this one doesn't spend time on walking in circles.
-fn is_visited_before(one: Visit, other: Visit) -> Bool { one.1 < other.1 }
+fn is_visited_before(one: Visit, other: Visit) -> Bool { one.totals < other.totals }
 
 // Returns the ways to make the trip in at most `horizon` minutes. It only leaves one out for
 // another with the same minutes and rides, that's no dearer and walks no more.
-pub fn arrivals(town: Town, request: Request, horizon: Int) -> List<TotalsWithWalk> {
-  var reached = Map<(Int, Int, Int), List<(Int, Int)>>()  // By stop, minutes and rides.
-  var pending = Heap<Visit>(), arrived = List<TotalsWithWalk>()
-  pending.push((request.from, ((0, 0, 0), 0)), is_visited_before)
-  while pending.pop(is_visited_before) is some((stop, ((minutes, fare, rides), walked))) {
-    if minutes > horizon or rides > request.max_rides { continue }
-    edit known = reached.get_or_insert((stop, minutes, rides), [])
-    if known.any(((paid, on_foot)) => paid <= fare and on_foot <= walked) { continue }
-    known.push((fare, walked))
-    if stop == request.to { arrived.push(((minutes, fare, rides), walked)) }
+pub fn arrivals(town: Town, request: Request, horizon: Int) -> List<Totals> {
+  var reached = Map<(Int, Int, Int), List<Totals>>()  // By stop, minutes and rides.
+  var pending = Heap<Visit>(), arrived = List<Totals>()
+  start = Visit { stop: request.from, totals: Totals { minutes: 0, fare: 0, rides: 0 } }
+  pending.push(start, is_visited_before)
+  while pending.pop(is_visited_before) is some(Visit { stop, totals }) {
+    if totals.minutes > horizon or totals.rides > request.max_rides { continue }
+    edit known = reached.get_or_insert((stop, totals.minutes, totals.rides), [])
+    if known.any(other => other.fare <= totals.fare and other.walking <= totals.walking) {
+      continue
+    }
 
-    pending.push((stop, ((minutes + 1, fare, rides), walked)), is_visited_before)
-    for (to, added) in steps_from(town, stop, request.depart + minutes) {
-      on_foot = if added.2 == 0 { walked + added.0 } else { walked }
-      totals = (minutes + added.0, fare + added.1, rides + added.2)
-      pending.push((to, (totals, on_foot)), is_visited_before)
+    known.push(totals)
+    if stop == request.to { arrived.push(totals) }
+
+    paused = Totals { ..totals, minutes: totals.minutes + 1 }
+    pending.push(Visit { stop, totals: paused }, is_visited_before)
+    for (to, added) in steps_from(town, stop, request.depart + totals.minutes) {
+      pending.push(Visit { stop: to, totals: sum_of(totals, added) }, is_visited_before)
     }
   }
 
@@ -36,24 +39,25 @@ pub fn arrivals(town: Town, request: Request, horizon: Int) -> List<TotalsWithWa
 
 // Returns the unbeaten ways within the limit, in order. Of those that tie, it has the one that
 // walks least.
-pub fn unbeaten(all_ways: [TotalsWithWalk], max_walking: Int) -> List<TotalsWithWalk> {
-  ways = all_ways.filter(one => one.1 <= max_walking)
-  var best = ways.filter(one => not ways.any(other => beats(other.0, one.0))).sorted()
-  best.dedup_by(one => one.0)
+pub fn unbeaten(all_ways: [Totals], max_walking: Int) -> List<Totals> {
+  ways = all_ways.filter(one => one.walking <= max_walking)
+  var best = ways.filter(one => not ways.any(other => beats(other, one))).sorted()
+  best.dedup_by(one => (one.minutes, one.fare, one.rides))
   best
 }
 
-// A way's totals, with the time from leaving until a deadline in place of its minutes. Then come
-// its minutes on foot, and its own minutes.
-pub type Outcome = (Totals, Int, Int)
+// A way to meet a deadline. Its time is from leaving until then, and its minutes are its own.
+pub data Outcome { time: Int, fare: Int, rides: Int, walking: Int = 0, minutes: Int }
+
+pub Outcome is Ordered
 
 // Tries leaving at each minute, up to `horizon` minutes before the deadline.
 pub fn ways_by(town: Town, request: Request, deadline: Int, horizon: Int) -> List<Outcome> {
   var ways = List<Outcome>()
   for time in 0..=horizon {
     leaving = Request { ..request, depart: (deadline - time).floor_mod(24 * 60) }
-    for ((minutes, fare, rides), walked) in arrivals(town, leaving, horizon: time) {
-      ways.push(((time, fare, rides), walked, minutes))
+    for Totals { minutes, fare, rides, walking } in arrivals(town, leaving, horizon: time) {
+      ways.push(Outcome { time, fare, rides, walking, minutes })
     }
   }
 
@@ -65,11 +69,19 @@ pub fn ways_by(town: Town, request: Request, deadline: Int, horizon: Int) -> Lis
 pub fn unbeaten_by(all_ways: [Outcome], max_walking: Int) -> List<Outcome> {
   // A way sorts after any that beats it, or wins a tie with it.
   var best = List<Outcome>()
-  for one in all_ways.filter(one => one.1 <= max_walking).sorted() {
-    if not best.any(other => other.0 == one.0 or beats(other.0, one.0)) { best.push(one) }
+  for one in all_ways.filter(one => one.walking <= max_walking).sorted() {
+    cost = cost_of(one)
+    if not best.any(other => cost_of(other) == cost or beats(cost_of(other), cost)) {
+      best.push(one)
+    }
   }
 
   best
+}
+
+// An outcome is judged on its time, fare and rides alone.
+fn cost_of(one: Outcome) -> Totals {
+  Totals { minutes: one.time, fare: one.fare, rides: one.rides }
 }
 
 // Returns where each step leads, and what it adds to the totals.
@@ -84,19 +96,33 @@ fn steps_from(town: Town, from: StopId, now: Int) -> List<(StopId, Totals)> {
       minutes = route.wait + route.minutes[min(on, off)..max(on, off)].sum()
       fare = route.base_fare + route.stop_fare * (on - off).abs()
       surcharge = if is_rush { (fare * route.rush_percent).ceil_div(100).round_up(10) } else { 0 }
-      steps.push((to, (minutes, fare + surcharge, 1)))
+      steps.push((to, Totals { minutes, fare: fare + surcharge, rides: 1 }))
     }
   }
 
   for path in town.paths {
-    if path.a == from { steps.push((path.b, (path.minutes, 0, 0))) }
-    if path.b == from { steps.push((path.a, (path.minutes, 0, 0))) }
+    walk = Totals { minutes: path.minutes, fare: 0, rides: 0, walking: path.minutes }
+    if path.a == from { steps.push((path.b, walk)) }
+    if path.b == from { steps.push((path.a, walk)) }
   }
 
   steps
 }
 
+fn sum_of(one: Totals, other: Totals) -> Totals {
+  Totals {
+    minutes: one.minutes + other.minutes,
+    fare: one.fare + other.fare,
+    rides: one.rides + other.rides,
+    walking: one.walking + other.walking,
+  }
+}
+
 fn beats(one: Totals, other: Totals) -> Bool {
-  gains = [other.0 - one.0, other.1 - one.1, max(other.2 - 1, 0) - max(one.2 - 1, 0)]
+  gains = [
+    other.minutes - one.minutes,
+    other.fare - one.fare,
+    max(other.rides - 1, 0) - max(one.rides - 1, 0),
+  ]
   gains.all(gain => gain >= 0) and gains.any(gain => gain > 0)
 }

@@ -4,23 +4,19 @@ import ./front { Front }
 import ./journey { Journey, Leg, Request }
 import ./trip { Timing, Trip }
 
-// A journey's minutes, fare and rides.
-pub type Totals = (Int, Int, Int)
+pub data Totals { minutes: Int, fare: Int, rides: Int, walking: Int = 0 }
 
-// Those totals, and its minutes on foot.
-pub type TotalsWithWalk = (Totals, Int)
+pub Totals is Ordered
 
 pub fn totals(journeys: [Journey]) -> List<Totals> {
-  journeys.map(one => (Int(one.minutes), Int(one.fare), Int(one.rides)))
-}
-
-pub fn totals_with_walks(journeys: [Journey]) -> List<TotalsWithWalk> {
-  journeys.map(one => ((Int(one.minutes), Int(one.fare), Int(one.rides)), Int(one.walking)))
+  journeys.map(one => {
+    Totals { minutes: one.minutes, fare: one.fare, rides: one.rides, walking: one.walking }
+  })
 }
 
 // It needs a ride.
-pub fn journey_with(wanted: TotalsWithWalk) -> Journey {
-  ((minutes, fare, rides), walking) = wanted
+pub fn journey_with(wanted: Totals) -> Journey {
+  Totals { minutes, fare, rides, walking } = wanted
   var made = Journey.starting_at(0)
     .then(Leg { to: 1, moving: walking })
     .then(Leg { route: "1", to: 1, moving: minutes - walking, fare: fare - rides + 1 })
@@ -32,13 +28,11 @@ pub fn journey_with(wanted: TotalsWithWalk) -> Journey {
 }
 
 // Offers a journey with each of these totals to an empty front.
-pub fn front_with_walks(offers: [TotalsWithWalk]) -> Front {
+pub fn front_of(offers: [Totals]) -> Front {
   var kept = Front.new()
   for offered in offers { _ = kept.offer(journey_with(offered)) }
   kept
 }
-
-pub fn front_of(offers: [Totals]) -> Front { front_with_walks(offers.map(one => (one, 0))) }
 
 pub fn choices_of(offers: [Totals]) -> Choices { Choices.within(front_of(offers), 0) }
 
