@@ -1,5 +1,5 @@
-// Cuts the choices down to a short menu.
-part proofs/menu
+// Cuts the choices down to a short menu. The rules that compare two menus are in menu_rules.stet.
+part menu_rules, proofs/menu
 
 import ./choices { Choice, Choices, comes_first, none_is_beaten }
 import ./close_calls
@@ -14,31 +14,6 @@ pub type MenuSize = Int where it >= 1
 // The unbeaten journeys that aren't on a menu, and what it would take to list them all.
 pub data LeftOut { count: Size, has_close_calls: Bool, needs_spare: Bool, needs_show: Bool }
   where (count > 0) == (has_close_calls or needs_spare or needs_show)
-
-// It takes at most `spare` longer than the fastest of these.
-pub spec fn is_within_spare(one: Choice, unbeaten: [Choice], spare: Int) -> Bool {
-  every other in unbeaten { one.time <= other.time + spare }
-}
-
-// Two places are enough to match a rival's fare, and three to match its changes.
-pub spec fn matches(listed: [Choice], show: Int, rival: Progress) -> Bool {
-  (show < 2 or any one in listed { one.journey.fare <= rival.fare })
-    and (show < 3 or any one in listed { one.journey.changes() <= max(rival.rides - 1, 0) })
-}
-
-// It's the fastest, the cheapest or the one with fewest changes, once any tie is broken.
-spec fn is_best_at_something(one: Choice, rivals: [Choice]) -> Bool {
-  comes_first(one, rivals)
-    or (every rival in rivals {
-      (one.journey.fare, one.time) <= (rival.journey.fare, rival.time)
-    })
-    or (every rival in rivals {
-      (one.journey.changes(), one.time) <= (rival.journey.changes(), rival.time)
-    })
-}
-
-// A minute counts as 2 shillings.
-spec fn whole_cost(one: Choice) -> Int { one.journey.fare + 2 * one.time }
 
 // Returns up to `show` journeys, fastest first, that take at most `spare` longer than the fastest.
 pub fn choose(unbeaten: Choices, spare: Minutes, show: MenuSize, close: Minutes) -> List<Choice> {
@@ -87,23 +62,6 @@ pub fn choose(unbeaten: Choices, spare: Minutes, show: MenuSize, close: Minutes)
   listed
 }
 
-// **--close changes neither the first journey nor the cheapest fare,** whatever the other limits.
-pub proof fn close_does_no_harm(unbeaten: Choices, spare: Minutes, show: MenuSize, close: Minutes) {
-  spec usual = choose(unbeaten, spare, show, close: 0)
-  spec thinned = choose(unbeaten, spare, show, close)
-
-  claim thinned.first() == usual.first()
-  claim thinned.map(one => one.journey.fare).min() == usual.map(one => one.journey.fare).min()
-
-  prove every one in thinned {
-    unbeaten.all.has(one) and is_within_spare(one, unbeaten.all, spare)
-  }
-
-  prove every one in usual { matches(thinned, show, travel.cost_of(one)) }
-  prove every one in thinned { matches(usual, show, travel.cost_of(one)) }
-  lowest_fares_match(thinned, usual)
-}
-
 // `listed` is the menu that was chosen with these limits.
 pub fn left_out(
   unbeaten: Choices,
@@ -121,47 +79,6 @@ pub fn left_out(
     needs_spare: within_spare(unbeaten, spare).size < unbeaten.all.size,
     needs_show: unbeaten.all.size > show,
   }
-}
-
-// **Doing all that the advice says gives exactly that many more journeys, and skipping any part of
-// it gives fewer.** `listed` is the menu that has the advice, and `next` is the one with new
-// limits.
-pub proof fn advice_keeps_its_word(
-  unbeaten: Choices,
-  spare: Minutes,
-  show: MenuSize,
-  close: Minutes,
-  listed: [Choice],
-  new_spare: Minutes,
-  new_show: MenuSize,
-  new_close: Minutes,
-  next: [Choice],
-) {
-  spec advice = left_out(unbeaten, listed, spare, show, close)
-  spec gained = next.size - listed.size
-
-  spec has_enough_spare = every one in unbeaten.all {
-    is_within_spare(one, unbeaten.all, new_spare)
-  }
-
-  spec does_all = (if advice.has_close_calls { new_close == 0 } else { new_close == close })
-    and (if advice.needs_spare { has_enough_spare } else { new_spare == spare })
-    and (if advice.needs_show { new_show >= unbeaten.all.size } else { new_show == show })
-  spec skips_a_part = (advice.has_close_calls and new_close == close)
-    or (advice.needs_spare and new_spare == spare)
-    or (advice.needs_show and new_show == show)
-
-  require listed == choose(unbeaten, spare, show, close)
-  require next == choose(unbeaten, new_spare, new_show, new_close)
-
-  claim if does_all { gained == advice.count }
-  claim if skips_a_part { gained < advice.count }
-
-  when_all_remain(unbeaten, new_spare, new_close)
-  prove close_calls.thin_out(unbeaten.all, 0) == unbeaten.all
-  prove if has_enough_spare { within_spare(unbeaten, new_spare) == unbeaten.all }
-  prove within_spare(unbeaten, spare).size <= unbeaten.all.size
-  prove close_calls.thin_out(unbeaten.all, close).size <= unbeaten.all.size
 }
 
 fn within_spare(unbeaten: Choices, spare: Minutes) -> List<Choice> {
@@ -213,3 +130,30 @@ fn by_merit(journeys: [Choice], fastest: Choice) -> List<Choice> {
   prove simplest == fastest or ranked[1] == simplest or ranked[2] == simplest
   ranked
 }
+
+// ---- The terms of the claims above ----
+
+// It takes at most `spare` longer than the fastest of these.
+pub spec fn is_within_spare(one: Choice, unbeaten: [Choice], spare: Int) -> Bool {
+  every other in unbeaten { one.time <= other.time + spare }
+}
+
+// Two places are enough to match a rival's fare, and three to match its changes.
+pub spec fn matches(listed: [Choice], show: Int, rival: Progress) -> Bool {
+  (show < 2 or any one in listed { one.journey.fare <= rival.fare })
+    and (show < 3 or any one in listed { one.journey.changes() <= max(rival.rides - 1, 0) })
+}
+
+// It's the fastest, the cheapest or the one with fewest changes, once any tie is broken.
+spec fn is_best_at_something(one: Choice, rivals: [Choice]) -> Bool {
+  comes_first(one, rivals)
+    or (every rival in rivals {
+      (one.journey.fare, one.time) <= (rival.journey.fare, rival.time)
+    })
+    or (every rival in rivals {
+      (one.journey.changes(), one.time) <= (rival.journey.changes(), rival.time)
+    })
+}
+
+// A minute counts as 2 shillings. This checks `shillings_per_minute`, so it doesn't use it.
+spec fn whole_cost(one: Choice) -> Int { one.journey.fare + 2 * one.time }
