@@ -60,17 +60,21 @@ fn timing_text(timing: Timing) -> Text {
 }
 
 fn advice(left_out: LeftOut) -> Text {
-  var options = List<Text>()
-  if left_out.needs_spare { options.push("--spare") }
-  if left_out.needs_show { options.push("--show") }
+  var to_raise = List<Text>()
+  if left_out.needs_spare { to_raise.push("--spare") }
+  if left_out.needs_show { to_raise.push("--show") }
+
+  var steps = List<Text>()
+  if left_out.has_close_calls { steps.push("drop --close") }
+  if not to_raise.is_empty() { steps.push("raise {to_raise.join(" and ")}") }
+
   more = left_out.count.with_noun("more journey", "more journeys")
-  to_raise = options.join(" and ")
-  if not left_out.has_close_calls { return "Raise {to_raise} to see {more}." }
-  if options.is_empty() { return "Drop --close to see {more}." }
-  "Drop --close and raise {to_raise} to see {more}."
+  capitalized("{steps.join(" and ")} to see {more}.")
 }
 
-pub fn trip_name(city: Network, trip: Trip) -> Text {
+fn capitalized(sentence: Str) -> Text { sentence[..1].upper_ascii() + sentence[1..] }
+
+fn trip_name(city: Network, trip: Trip) -> Text {
   "{city.stops[trip.from].name} to {city.stops[trip.to].name}"
 }
 
