@@ -101,7 +101,7 @@ def check_places(query, listed, rivals):
 
 
 def merits(rivals, spare):
-    """Ranks each rival within --spare, as README.md does. The lowest rank gets the first place."""
+    """Ranks each rival within --spare. The lowest rank gets the first place."""
     within_spare = [one for one in rivals if one.time <= rivals[0].time + spare]
     ranks = {one: (3, one.fare + 2 * one.time) for one in within_spare}
     if within_spare:
