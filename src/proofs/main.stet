@@ -30,7 +30,9 @@ proof fn menu_is_right(
     listed.has(one) or close_calls.is_close_call(one, rivals, options.close)
   }
 
+  // A way that's no worse than a choice is made needless by one, which can only be that choice.
   claim every one in unbeaten.all { travel.is_unbeatable(city, trip, max_walking, one) }
+
   claim matches_every_rival(city, trip, max_walking, listed, options)
   claim every one in listed {
     travel.is_within_spare(city, trip, max_walking, one.time, options.spare)
@@ -49,7 +51,6 @@ proof fn menu_is_right(
       and any kept in unbeaten.all { found.fewest_minutes() == kept.time }
   }
 
-  choices_are_unbeatable(city, trip, max_walking, unbeaten)
   menu_matches_every_rival(city, trip, max_walking, unbeaten.all, listed, options)
   close_calls_are_real(city, trip, max_walking, unbeaten.all, listed, options)
   default_limit_is_right(city, request, found.journeys, max_walking)

@@ -1,13 +1,6 @@
 // Why the unbeaten choices can stand for every way that suits.
 part of main
 
-// A rival that's no worse than a choice is made needless by one, which can only be that same
-// choice.
-proof fn choices_are_unbeatable(city: Network, trip: Trip, max_walking: Int, unbeaten: Choices) {
-  require travel.has_every_bargain(city, trip, max_walking, unbeaten.all)
-  claim every one in unbeaten.all { travel.is_unbeatable(city, trip, max_walking, one) }
-}
-
 // A menu that matches each choice within --spare matches every way that suits and is within it.
 proof fn menu_matches_every_rival(
   city: Network,
