@@ -36,7 +36,7 @@ You need Stet, Go 1.23 or later and a C compiler. Run `stet build`, which writes
 The command exits with 1 if there's no journey within `--rides` and `--walk`, or if `--at` is too late for `--by`. It exits with 2 for an unknown stop or a wrong option, and with 3 if the old module disagrees with the menu.
 
 ### Reading the menu
-The fastest journey comes first. If there are more journeys than places, those go to the fastest, the cheapest and the one with fewest changes, and then to the best value, counting a minute as 2 shillings. A line below the journeys says how many more there are, and which options to change to see them.
+The fastest journey comes first. If there are more journeys than `--show` allows, the places go to the fastest, the cheapest and the one with fewest changes, and then to the best value, counting a minute as 2 shillings. A line below the journeys says how many more there are, and which options to change to see them.
 
 Fares rise from 06:30 to 09:00 and from 16:30 to 19:30, so a journey may wait for the fare to drop. The cheapest one does in `tmp/main plan kawangware eastleigh --at 08:10`.
 
@@ -77,7 +77,7 @@ These hold for any network that the old module hands over, with its typical wait
 
 - **Each journey is real.** It's a way to make the trip that you asked for, from its own leaving time, under the limit on walking that the table gives. Its totals, including its minutes on foot, are the sums of its legs.
 - **No journey is beaten** on fare, time and changes together by another way, listed or not. Of the ways that tie with it, none walks less, or walks as much and arrives sooner.
-- **The search misses no bargain.** For every way, it finds a journey that's no dearer, no slower and has no more changes. Such a journey is only left out by `--spare`, by `--close`, or because the menu is full.
+- **The search misses no bargain.** For every way, it finds an unbeaten journey that's no dearer, no slower and has no more changes. That journey is only left off the menu by `--spare`, by `--close`, or for lack of a place.
 - **The best journeys get the places.** The menu is in order of time, and keeps to `--show` and `--spare`. Whatever `--close` is, it starts with a fastest way, and a cheapest of those. Given two places, it has a cheapest of the ways within `--spare`, and given three, one with fewest changes. Its other places go to the best value among the journeys that `--close` leaves.
 - **`--close` leaves out just what the table says,** though the cheaper way may itself be missing from the menu. It changes neither the menu's first journey, its cheapest fare nor the minutes that you'd gain by walking more.
 - **The advice keeps its word.** If you do all that the line about more journeys says, raising each option far enough, you get exactly that many more, and if you skip any part, you get fewer. A menu only advises more walking if no way is as fast as the old planner's fastest.
